@@ -1,0 +1,22 @@
+# Notes
+
+## Open questions
+- **Where is the company's old Python module?** It wasn't supplied, so legacy/haulage.py stands in
+  for it, written from the spec's one sentence. The real one should take its place.
+- **Does an order name its forest?** Taken as yes: a haul is a forest, a mill and a kind of wood,
+  and the command only combines hauls. It never supplies a mill from another forest, so both plans
+  drive the same distance loaded.
+- **How many trucks does a yard have?** The spec gives no fleet, so a yard can run any number of
+  tours. Tours aren't put on days or drivers, and nobody queues at a loader or a mill.
+- **What is a "separate trip"?** Taken as yard, forest, mill and back to the yard, for one load. A
+  combined tour has to beat the best such trips from any yard, and not just those from its own.
+
+## Rules that must always hold
+1. Every mill receives exactly the loads that it ordered of each kind of wood, from the forests
+   that its orders name.
+2. Every tour uses a trailer that its yard has, and that can carry each of its loads.
+3. Every tour ends at the yard where it began, within the shift, counting loading and unloading.
+4. Two or three loads share a tour only if that means less empty driving than separate trips would.
+5. The new plan never drives farther empty than the old one.
+6. A week that can't be delivered in full is refused, with the orders at fault. No part of a plan
+   is printed.
