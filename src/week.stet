@@ -1,0 +1,102 @@
+// A week's work as the dispatcher describes it: the roads, the yards and the mills' orders.
+import json { Json }
+
+pub type Name = Text where is_name(it), "must be a name, with no control characters"
+pub type Km = Decimal(1)
+
+// These ranges are far beyond any real week's. They keep every total within an Int.
+pub type RoadLength = Km where 0 <= it <= 40_000
+pub type Speed = Int where 1 <= it <= 200
+pub type Loads = Int where 0 <= it <= 1_000_000
+pub type Minutes = Int where 0 <= it <= 10_080
+
+// A road can be driven in both directions.
+pub data Road { from: Name, to: Name, km: RoadLength, kmh: Speed }
+pub data Order { mill: Name, wood: Name, forest: Name, loads: Loads }
+pub data Trailer { name: Name, carries: List<Name> }
+pub data Yard { name: Name, trailers: List<Name> }
+
+pub data Week {
+  shift_minutes: Minutes,
+  loading_minutes: Minutes,
+  unloading_minutes: Minutes,
+  trailers: List<Trailer>,
+  yards: List<Yard>,
+  roads: List<Road>,
+  orders: List<Order>,
+}
+
+pub Week is Json
+
+pub data InvalidWeek { mistakes: List<Text> }
+
+fn is_name(text: Str) -> Bool {
+  not text.is_blank() and not text.char_list().any(c => c.is_unsafe_to_print() or Int(c) < 32)
+}
+
+// Reads a week from JSON. Orders for no loads are left out, since they ask for nothing.
+pub fn Week.read(source: [u8]) -> Week {
+  var week = json.decode_strict<Week>(source) catch e { fail InvalidWeek { mistakes: ["{e}"] } }
+  week.orders.retain(order => order.loads > 0)
+
+  mistakes = week.repeated_entries() + week.unknown_names()
+  if not mistakes.is_empty() { fail InvalidWeek { mistakes } }
+  week
+}
+
+// Returns each yard, forest and mill once.
+pub fn Week.sites(self) -> List<Text> {
+  var sites = Set<Text>()
+  for yard in @yards { sites.add(yard.name) }
+  for order in @orders {
+    sites.add(order.forest)
+    sites.add(order.mill)
+  }
+
+  sites.keys()
+}
+
+pub fn Order.description(self) -> Text { "{@wood} from {@forest} to {@mill}" }
+
+fn Week.repeated_entries(self) -> List<Text> {
+  trailers = repeats(@trailers, trailer => trailer.name)
+  yards = repeats(@yards, yard => yard.name)
+  orders = repeats(@orders, order => (order.mill, order.wood, order.forest))
+
+  trailers.map(trailer => "the trailer {trailer.name} is listed twice")
+    + yards.map(yard => "the yard {yard.name} is listed twice")
+    + orders.map(order => "the order for {order.description()} is listed twice")
+}
+
+// Returns the items that have the same key as an earlier one.
+fn repeats<T: Copy, K: Key + Copy>(items: [T], key: fn(T) -> K) -> List<T> {
+  var seen = Set<K>(), repeated = List<T>()
+  for item in items {
+    if not seen.add(key(item)) { repeated.push(item) }
+  }
+
+  repeated
+}
+
+fn Week.unknown_names(self) -> List<Text> {
+  var mistakes = List<Text>()
+  for yard in @yards {
+    for name in yard.trailers {
+      if not @trailers.any(trailer => trailer.name == name) {
+        mistakes.push("the yard {yard.name} has the trailer {name}, which isn't listed")
+      }
+    }
+  }
+
+  var on_a_road = Set<Text>()
+  for road in @roads {
+    on_a_road.add(road.from)
+    on_a_road.add(road.to)
+  }
+
+  for site in @sites() {
+    if not on_a_road.has(site) { mistakes.push("no road starts or ends at {site}") }
+  }
+
+  mistakes
+}

@@ -1,0 +1,12 @@
+#!/bin/sh
+# Runs the built program, $PROGRAM, on the example week. It starts in an empty folder.
+set -eu
+examples=$(dirname "$0")/../examples
+
+"$PROGRAM" "$examples/two-valleys.json" > out
+grep -qF '11 loads ordered' out
+
+code=0
+"$PROGRAM" missing.json 2> err || code=$?
+test "$code" = 2
+grep -qF 'no such file or folder' err
