@@ -1,0 +1,13 @@
+// Calls the company's old Python module, legacy/haulage.py, by way of old_planner.py.
+import glue
+import ./week { Km, Road }
+
+pub type RouteLength = Km where 0 <= it <= 1_000_000_000
+pub data Route { minutes: u32, km: RouteLength }
+
+// The quickest route from each site to each other that it's joined to, as `times[start][end]`.
+pub type RoadTimes = Map<Text, Map<Text, Route>>
+
+pub port OldPlanner {
+  road_times(roads: [Road], sites: [Text]) readonly -> RoadTimes fails glue.LibraryError
+}
