@@ -1,7 +1,19 @@
 // Weeks that several modules' tests use.
-import ./week { Week }
+import ./old_planner { OldPlanner }
+import ./tours { Region }
+import ./week { Haul, Week }
 
 const two_valleys_file: [u8] = embed "../examples/two-valleys.json"
 
 pub fn two_valleys_json() -> Text { two_valleys_file.utf8_lossy() }
 pub fn two_valleys() -> Week { Week.read(two_valleys_file) }
+
+// Asks the real Python for a week's road times.
+pub fn region_of(take week: Week) -> Region {
+  Region { times: OldPlanner.road_times(week.roads, week.sites()), week }
+}
+
+// The hauls of the two valleys.
+pub const sawlogs = Haul { wood: "sawlogs", forest: "Pine Ridge", mill: "East Sawmill" }
+pub const pulpwood = Haul { wood: "pulpwood", forest: "Spruce Lake", mill: "West Pulp" }
+pub const chips = Haul { wood: "chips", forest: "Spruce Lake", mill: "West Pulp" }

@@ -28,6 +28,9 @@ pub data Week {
 
 pub Week is Json
 
+// One load of an order.
+pub data Haul { wood: Name, forest: Name, mill: Name }
+
 pub data InvalidWeek { mistakes: List<Text> }
 
 fn is_name(text: Str) -> Bool {
@@ -56,16 +59,18 @@ pub fn Week.sites(self) -> List<Text> {
   sites.keys()
 }
 
-pub fn Order.description(self) -> Text { "{@wood} from {@forest} to {@mill}" }
+pub fn Order.haul(self) -> Haul { Haul { wood: @wood, forest: @forest, mill: @mill } }
+
+pub fn Haul.description(self) -> Text { "{@wood} from {@forest} to {@mill}" }
 
 fn Week.repeated_entries(self) -> List<Text> {
   trailers = repeats(@trailers, trailer => trailer.name)
   yards = repeats(@yards, yard => yard.name)
-  orders = repeats(@orders, order => (order.mill, order.wood, order.forest))
+  orders = repeats(@orders, order => order.haul())
 
   trailers.map(trailer => "the trailer {trailer.name} is listed twice")
     + yards.map(yard => "the yard {yard.name} is listed twice")
-    + orders.map(order => "the order for {order.description()} is listed twice")
+    + orders.map(order => "the order for {order.haul().description()} is listed twice")
 }
 
 // Returns the items that have the same key as an earlier one.

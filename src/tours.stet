@@ -1,0 +1,175 @@
+// What a tour is, how long it takes, and whether a truck may drive it.
+import ./old_planner { RoadTimes, Route }
+import ./week { Haul, Km, Name, Week }
+
+pub data Region { week: Week, times: RoadTimes }
+
+// One truck's shift: from its yard, through each haul in turn, and home again.
+pub data Tour { yard: Name, trailer: Name, hauls: List<Haul> }
+
+// A drive between two stops. It has no wood if the truck is empty, and `leaves` is in minutes from
+// the start of the shift.
+pub data Leg { leaves: Int, from: Text, to: Text, wood: Text?, km: Km }
+
+pub data Itinerary { legs: List<Leg> = [], minutes: Int = 0, empty: Km = 0, loaded: Km = 0 }
+
+// ## The rules, as the claims state them
+
+// The yard has the trailer, and the trailer carries every load's kind of wood.
+pub spec fn has_suitable_trailer(week: Week, tour: Tour) -> Bool {
+  (any yard in week.yards { yard.name == tour.yard and yard.trailers.has(tour.trailer) })
+    and (any trailer in week.trailers {
+      trailer.name == tour.trailer and every haul in tour.hauls { trailer.carries.has(haul.wood) }
+    })
+}
+
+pub spec fn is_home_within_shift(region: Region, tour: Tour) -> Bool {
+  has_roads(region.times, tour) and tour_minutes(region, tour) <= region.week.shift_minutes
+}
+
+pub spec fn is_drivable(region: Region, tour: Tour) -> Bool {
+  has_suitable_trailer(region.week, tour) and is_home_within_shift(region, tour)
+}
+
+// The distance driven empty, in tenths of a kilometre.
+pub spec fn empty_distance(times: RoadTimes, tour: Tour) -> Int {
+  empty_after(times, tour, tour.hauls.size)
+    + distance(times, place_after(tour, tour.hauls.size), tour.yard)
+}
+
+spec fn tour_minutes(region: Region, tour: Tour) -> Int {
+  minutes_after(region, tour, tour.hauls.size)
+    + minutes(region.times, place_after(tour, tour.hauls.size), tour.yard)
+}
+
+spec fn has_roads(times: RoadTimes, tour: Tour) -> Bool {
+  has_roads_for(times, tour, tour.hauls.size)
+    and is_joined(times, place_after(tour, tour.hauls.size), tour.yard)
+}
+
+spec fn has_roads_for(times: RoadTimes, tour: Tour, done: Int) -> Bool {
+  every at, haul in tour.hauls {
+    if at < done {
+      is_joined(times, place_after(tour, at), haul.forest)
+        and is_joined(times, haul.forest, haul.mill)
+    }
+  }
+}
+
+// Where the truck is once it has delivered `done` loads.
+spec fn place_after(tour: Tour, done: Int) -> Str {
+  if tour.hauls.get(done - 1) is some(haul) { haul.mill } else { tour.yard }
+}
+
+spec fn minutes_after(region: Region, tour: Tour, done: Int) -> Int {
+  haul = tour.hauls.get(done - 1) else return 0
+  minutes_after(region, tour, done - 1)
+    + minutes(region.times, place_after(tour, done - 1), haul.forest)
+    + region.week.loading_minutes
+    + minutes(region.times, haul.forest, haul.mill)
+    + region.week.unloading_minutes
+}
+
+spec fn empty_after(times: RoadTimes, tour: Tour, done: Int) -> Int {
+  haul = tour.hauls.get(done - 1) else return 0
+  empty_after(times, tour, done - 1) + distance(times, place_after(tour, done - 1), haul.forest)
+}
+
+spec fn is_joined(times: RoadTimes, from: Str, to: Str) -> Bool {
+  times.has(from) and times[from].has(to)
+}
+
+spec fn minutes(times: RoadTimes, from: Str, to: Str) -> Int {
+  if is_joined(times, from, to) { times[from][to].minutes } else { 0 }
+}
+
+spec fn distance(times: RoadTimes, from: Str, to: Str) -> Int {
+  if is_joined(times, from, to) { times[from][to].km.units } else { 0 }
+}
+
+// ## The code
+
+pub fn Region.route(self, from: Str, to: Str) -> Route? {
+  routes = try @times.get(from)
+  routes.get(to)
+}
+
+// Follows a tour from its yard and back. Returns none if no road joins two of its stops.
+pub fn Region.itinerary(self, tour: Tour) -> Itinerary? {
+  claim (result is not none) == has_roads(@times, tour)
+  claim if result is some(itinerary) {
+    itinerary.minutes == tour_minutes(self, tour)
+      and itinerary.empty.units == empty_distance(@times, tour)
+  }
+
+  var itinerary = Itinerary {}, place = tour.yard
+  for at, haul in tour.hauls {
+    invariant place == place_after(tour, at) and has_roads_for(@times, tour, at)
+    invariant itinerary.minutes == minutes_after(self, tour, at)
+    invariant itinerary.empty.units == empty_after(@times, tour, at)
+
+    itinerary.drive(place, haul.forest, none, try @route(place, haul.forest))
+    itinerary.minutes += @week.loading_minutes
+    itinerary.drive(haul.forest, haul.mill, haul.wood, try @route(haul.forest, haul.mill))
+    itinerary.minutes += @week.unloading_minutes
+    place = haul.mill
+  }
+
+  itinerary.drive(place, tour.yard, none, try @route(place, tour.yard))
+  itinerary
+}
+
+fn Itinerary.drive(edit self, from: Str, to: Str, take wood: Text?, route: Route) {
+  if wood is none { @empty += route.km } else { @loaded += route.km }
+  @legs.push(Leg { leaves: @minutes, from, to, wood, km: route.km })
+  @minutes += route.minutes
+}
+
+pub fn is_suitable(week: Week, tour: Tour) -> Bool {
+  claim result == has_suitable_trailer(week, tour)
+
+  week.yards.any(yard => yard.name == tour.yard and yard.trailers.has(tour.trailer))
+    and week.trailers.any(trailer => {
+      trailer.name == tour.trailer and tour.hauls.all(haul => trailer.carries.has(haul.wood))
+    })
+}
+
+// Returns how far a tour runs empty, or none if a truck may not drive it.
+pub fn Region.empty_if_drivable(self, tour: Tour) -> Km? {
+  claim (result is not none) == is_drivable(self, tour)
+  claim if result is some(empty) { empty.units == empty_distance(@times, tour) }
+
+  if not is_suitable(@week, tour) { return none }
+  itinerary = try @itinerary(tour)
+  if itinerary.minutes <= @week.shift_minutes { itinerary.empty } else { none }
+}
+
+pub data MeasuredTour { tour: Tour, empty: Km }
+
+// Finds the yard and trailer that take these hauls, in this order, with the least empty driving.
+// A tie goes to the one that's listed first.
+pub fn Region.best_tour(self, hauls: [Haul]) -> MeasuredTour? {
+  claim if result is some(best) {
+    best.tour.hauls == hauls
+      and is_drivable(self, best.tour)
+      and best.empty.units == empty_distance(@times, best.tour)
+  }
+
+  claim every other: Tour {
+    if other.hauls == hauls and is_drivable(self, other) {
+      result is some(best) and best.empty.units <= empty_distance(@times, other)
+    }
+  }
+
+  var best: MeasuredTour? = none
+  for yard in @week.yards {
+    for trailer in yard.trailers {
+      tour = Tour { yard: yard.name, trailer, hauls }
+      empty = @empty_if_drivable(tour) else continue
+      if best is some(so_far) and so_far.empty <= empty { continue }
+      best = MeasuredTour { tour, empty }
+    }
+  }
+
+  best
+}
