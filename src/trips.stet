@@ -9,14 +9,15 @@ pub spec fn is_trip_for(region: Region, trip: Tour, haul: Haul) -> Bool {
   trip.hauls == [haul] and is_drivable(region, trip)
 }
 
+pub spec fn is_measured_trip(region: Region, trip: MeasuredTour, haul: Haul) -> Bool {
+  is_trip_for(region, trip.tour, haul)
+    and trip.empty.units == empty_distance(region.times, trip.tour)
+}
+
 pub spec fn is_best_trip(region: Region, best: MeasuredTour, haul: Haul) -> Bool {
-  is_trip_for(region, best.tour, haul)
-    and best.empty.units == empty_distance(region.times, best.tour)
-    and every other: Tour {
-      if is_trip_for(region, other, haul) {
-        best.empty.units <= empty_distance(region.times, other)
-      }
-    }
+  is_measured_trip(region, best, haul) and every other: Tour {
+    if is_trip_for(region, other, haul) { best.empty.units <= empty_distance(region.times, other) }
+  }
 }
 
 pub spec fn are_best_trips(region: Region, trips: [MeasuredTour]) -> Bool {

@@ -1,0 +1,148 @@
+// A week's tours. Only this module can make a Plan, so every plan that's printed keeps the rules.
+import ./tours { MeasuredTour, Region, Tour, empty_distance, is_drivable }
+import ./trips { are_best_trips, is_measured_trip, is_trip_for }
+import ./week { Haul, Km, Name, Order }
+
+// A tour that's driven `times` times in the week, and runs `empty` each time.
+pub data Run { tour: Tour, times: Size, empty: Km }
+
+pub type Plan { pub readonly region: read Region, pub readonly runs: List<Run> }
+  // Every mill receives exactly its ordered loads of each kind of wood, in all and from each
+  // forest.
+  claim every delivery: Delivery {
+    received(@runs, delivery) == ordered(@region.week.orders, delivery)
+  }
+
+  claim every run in @runs { is_sound(@region, run) }
+
+// A tour has a suitable trailer, is home within the shift, and only combines loads if that saves.
+spec fn is_sound(region: Region, run: Run) -> Bool {
+  1 <= run.tour.hauls.size <= 3
+    and is_drivable(region, run.tour)
+    and run.empty.units == empty_distance(region.times, run.tour)
+    and (run.tour.hauls.size == 1 or beats_separate_trips(region, run.tour))
+}
+
+// The tour runs empty less than any separate trips for its loads would, from whichever yards.
+spec fn beats_separate_trips(region: Region, tour: Tour) -> Bool {
+  every separate: List<Tour> {
+    if are_trips_for(region, separate, tour.hauls) {
+      empty_distance(region.times, tour) < separate.sum(trip => empty_distance(region.times, trip))
+    }
+  }
+}
+
+spec fn are_trips_for(region: Region, separate: [Tour], hauls: [Haul]) -> Bool {
+  separate.size == hauls.size
+    and every at, trip in separate { is_trip_for(region, trip, hauls[at]) }
+}
+
+// A mill and a kind of wood, from one forest, or from any if that's none.
+data Delivery { mill: Name, wood: Name, forest: Name? }
+
+spec fn is_part_of(haul: Haul, delivery: Delivery) -> Bool {
+  haul.mill == delivery.mill
+    and haul.wood == delivery.wood
+    and (delivery.forest is none or delivery.forest == haul.forest)
+}
+
+spec fn received(runs: [Run], delivery: Delivery) -> Int {
+  runs.sum(run => run.times * run.tour.hauls.count(haul => is_part_of(haul, delivery)))
+}
+
+spec fn ordered(orders: [Order], delivery: Delivery) -> Int {
+  orders.sum(order => if is_part_of(order.haul(), delivery) { Int(order.loads) } else { 0 })
+}
+
+spec fn are_same_hauls(left: [Order], orders: [Order]) -> Bool {
+  left.size == orders.size and every at, order in left { order.haul() == orders[at].haul() }
+}
+
+// Says to chain one load of each of these orders, given by their positions, `times` times over.
+pub data Pick { orders: List<Size>, times: Size }
+
+// Drives the picked circuits, and sends each load that's left on its best separate trip. Whatever
+// chose the picks needs no proof, since one that would break a rule is a panic here.
+pub fn Plan.combining(region: Region, best_trips: [MeasuredTour], picks: [Pick]) -> Plan {
+  proved require are_best_trips(region, best_trips)
+
+  var runs = List<Run>(), left = copy region.week.orders
+  for pick in picks {
+    invariant are_same_hauls(left, region.week.orders)
+    invariant every run in runs { is_sound(region, run) }
+    invariant every delivery: Delivery {
+      received(runs, delivery) + ordered(left, delivery) == ordered(region.week.orders, delivery)
+    }
+
+    run = circuit_run(region, best_trips, pick)
+    deduct(edit left, pick, run.tour.hauls)
+    runs.push(run)
+  }
+
+  Plan { region, runs: runs + separate_runs(region, best_trips, left) }
+}
+
+fn deduct(edit left: List<Order>, pick: Pick, hauls: [Haul]) {
+  proved require hauls.size == pick.orders.size
+  proved require every at, order in pick.orders {
+    order < left.size and left[order].haul() == hauls[at]
+  }
+
+  claim are_same_hauls(left, old left)
+  claim every delivery: Delivery {
+    ordered(left, delivery) + pick.times * hauls.count(haul => is_part_of(haul, delivery))
+      == ordered(old left, delivery)
+  }
+
+  for at, order in pick.orders {
+    invariant are_same_hauls(left, old left)
+    invariant every delivery: Delivery {
+      ordered(left, delivery) + pick.times * hauls[..at].count(haul => is_part_of(haul, delivery))
+        == ordered(old left, delivery)
+    }
+
+    if left[order].loads < pick.times { panic("the picks carry more loads than were ordered") }
+    left[order].loads -= pick.times
+  }
+}
+
+// Sends every load of each order on that order's trip.
+fn separate_runs(region: Region, trips: [MeasuredTour], orders: [Order]) -> List<Run> {
+  proved require trips.size == orders.size
+  proved require every at, trip in trips { is_measured_trip(region, trip, orders[at].haul()) }
+  claim every run in result { is_sound(region, run) and run.tour.hauls.size == 1 }
+  claim every delivery: Delivery { received(result, delivery) == ordered(orders, delivery) }
+
+  var runs = List<Run>()
+  for at, order in orders {
+    invariant every run in runs { is_sound(region, run) and run.tour.hauls.size == 1 }
+    invariant every delivery: Delivery {
+      received(runs, delivery) == ordered(orders[..at], delivery)
+    }
+
+    if order.loads == 0 { continue }
+    runs.push(Run { tour: trips[at].tour, times: order.loads, empty: trips[at].empty })
+  }
+
+  runs
+}
+
+fn circuit_run(region: Region, best_trips: [MeasuredTour], pick: Pick) -> Run {
+  proved require are_best_trips(region, best_trips)
+  claim is_sound(region, result) and result.times == pick.times
+  claim result.tour.hauls.size == pick.orders.size
+  claim every at, order in pick.orders {
+    order < best_trips.size and result.tour.hauls[at] == region.week.orders[order].haul()
+  }
+
+  if not (2 <= pick.orders.size <= 3) { panic("a circuit chains two or three hauls") }
+  best = region.best_tour(pick.orders.map(order => region.week.orders[order].haul()))
+    else panic("no truck can drive a circuit that was picked")
+  if best.empty >= pick.orders.sum(order => best_trips[order].empty) {
+    panic("a circuit that was picked saves nothing")
+  }
+
+  Run { tour: best.tour, times: pick.times, empty: best.empty }
+}
+
+pub fn Plan.empty(self) -> Km { @runs.sum(run => run.empty * run.times) }

@@ -1,0 +1,35 @@
+import sim
+import tasks
+import ./samples { region_of, two_valleys }
+
+fn summary(plan: Plan) -> List<Text> {
+  plan.runs.map(run => {
+    woods = run.tour.hauls.map(haul => haul.wood).join("+")
+    "{run.times} {woods} {run.tour.yard}"
+  })
+}
+
+test "loads that no circuit takes go on separate trips" {
+  region = region_of(two_valleys())
+  plan = Plan.combining(region, trips.best_trips(region), [Pick { orders: [0, 1], times: 4 }])
+  expect summary(plan) == ["4 sawlogs+pulpwood Westby", "1 sawlogs Westby", "2 chips Easton"]
+  expect plan.empty() == 572.5
+}
+
+test "a pick that would break a rule stops the program" {
+  var week = two_valleys()
+  week.shift_minutes = 2000
+  region = region_of(week)
+  best_trips = trips.best_trips(region)
+  pick = each(
+    Pick { orders: [0, 1], times: 5 },  // One load of pulpwood too many.
+    Pick { orders: [0, 2], times: 1 },  // No trailer carries both.
+    Pick { orders: [0, 0], times: 1 },  // This runs empty just as far as two trips.
+    Pick { orders: [0, 1, 0, 1], times: 1 },
+  )
+
+  sim.allow_panics(1)
+  expect tasks.isolated(
+    () => Plan.combining(region, best_trips, [pick]).empty()
+  ) fails tasks.StopReport { .. }
+}
