@@ -23,6 +23,21 @@ def road_times(roads, sites):
     return times
 
 
+def out_and_back(hauls, trucks, times):
+    """Returns the truck that takes each haul's loads, one load to a trip.
+
+    A haul is (wood, forest, mill), and a truck is (yard, trailer, kinds of wood). A trip goes from
+    the yard to the forest, the mill and back, and the truck with the quickest trip gets it.
+    """
+    plan = []
+    for wood, forest, mill in hauls:
+        able = [truck for truck in trucks if wood in truck[2] and forest in times[truck[0]]]
+        if not able or mill not in times[forest]:
+            raise ValueError(f"no truck can take {wood} from {forest} to {mill}")
+        plan.append(min(able, key=lambda truck: times[truck[0]][forest][0] + times[mill][truck[0]][0]))
+    return plan
+
+
 def _quickest_routes(neighbors, start):
     """Dijkstra's algorithm. Only a whole route is rounded up to minutes, so short roads add no slack."""
     routes = {}

@@ -2,7 +2,7 @@
 from decimal import Decimal
 
 import haulage
-from stet import Route
+from stet import Route, Truck
 
 
 def road_times(roads, sites):
@@ -11,3 +11,10 @@ def road_times(roads, sites):
         start: {end: Route(minutes, Decimal(km)) for end, (minutes, km) in routes.items()}
         for start, routes in times.items()
     }
+
+
+def out_and_back(week, times):
+    woods = {trailer.name: trailer.carries for trailer in week.trailers}
+    trucks = [(yard.name, trailer, woods[trailer]) for yard in week.yards for trailer in yard.trailers]
+    hauls = [(order.wood, order.forest, order.mill) for order in week.orders]
+    return [Truck(yard, trailer) for yard, trailer, _ in haulage.out_and_back(hauls, trucks, times)]

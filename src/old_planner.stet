@@ -1,6 +1,6 @@
 // Calls the company's old Python module, legacy/haulage.py, by way of old_planner.py.
 import glue
-import ./week { Km, Road }
+import ./week { Km, Name, Road, Week }
 
 pub type RouteLength = Km where 0 <= it <= 1_000_000_000
 pub data Route { minutes: u32, km: RouteLength }
@@ -8,6 +8,11 @@ pub data Route { minutes: u32, km: RouteLength }
 // The quickest route from each site to each other that it's joined to, as `times[start][end]`.
 pub type RoadTimes = Map<Text, Map<Text, Route>>
 
+pub data Truck { yard: Name, trailer: Name }
+
 pub port OldPlanner {
   road_times(roads: [Road], sites: [Text]) readonly -> RoadTimes fails glue.LibraryError
+
+  // Returns the truck that the old plan sends out and back for each order.
+  out_and_back(week: Week, times: RoadTimes) readonly -> List<Truck> fails glue.LibraryError
 }

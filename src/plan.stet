@@ -1,4 +1,5 @@
 // A week's tours. Only this module can make a Plan, so every plan that's printed keeps the rules.
+import ./old_planner { Truck }
 import ./tours { MeasuredTour, Region, Tour, empty_distance, is_drivable }
 import ./trips { are_best_trips, is_measured_trip, is_trip_for }
 import ./week { Haul, Km, Name, Order }
@@ -54,8 +55,43 @@ spec fn ordered(orders: [Order], delivery: Delivery) -> Int {
   orders.sum(order => if is_part_of(order.haul(), delivery) { Int(order.loads) } else { 0 })
 }
 
+pub spec fn total_empty(runs: [Run]) -> Int { runs.sum(run => run.times * run.empty.units) }
+
+// How far the orders' loads run empty if each goes on its order's trip.
+pub spec fn empty_if_separate(trips: [MeasuredTour], orders: [Order]) -> Int {
+  range_list(0, min(trips.size, orders.size)).sum(at => orders[at].loads * trips[at].empty.units)
+}
+
 spec fn are_same_hauls(left: [Order], orders: [Order]) -> Bool {
   left.size == orders.size and every at, order in left { order.haul() == orders[at].haul() }
+}
+
+pub data WrongOldPlan {}
+
+// Sends each order's loads out and back on the truck that the old module gave it.
+pub fn Plan.out_and_back(region: Region, trucks: [Truck]) -> Plan {
+  claim if succeeds { identical(result.region, region) }
+  claim every best: List<MeasuredTour> {
+    if succeeds and are_best_trips(region, best) {
+      total_empty(result.runs) >= empty_if_separate(best, region.week.orders)
+    }
+  }
+
+  if trucks.size != region.week.orders.size { fail WrongOldPlan {} }
+  var trips = List<MeasuredTour>()
+  for at, truck in trucks {
+    invariant trips.size == at
+    invariant every done, trip in trips {
+      is_measured_trip(region, trip, region.week.orders[done].haul())
+    }
+
+    haul = region.week.orders[at].haul()
+    tour = Tour { yard: truck.yard, trailer: truck.trailer, hauls: [haul] }
+    empty = region.empty_if_drivable(tour) else fail WrongOldPlan {}
+    trips.push(MeasuredTour { tour, empty })
+  }
+
+  Plan { region, runs: separate_runs(region, trips, region.week.orders) }
 }
 
 // Says to chain one load of each of these orders, given by their positions, `times` times over.
@@ -65,6 +101,8 @@ pub data Pick { orders: List<Size>, times: Size }
 // chose the picks needs no proof, since one that would break a rule is a panic here.
 pub fn Plan.combining(region: Region, best_trips: [MeasuredTour], picks: [Pick]) -> Plan {
   proved require are_best_trips(region, best_trips)
+  claim identical(result.region, region)
+  claim total_empty(result.runs) <= empty_if_separate(best_trips, region.week.orders)
 
   var runs = List<Run>(), left = copy region.week.orders
   for pick in picks {
@@ -73,6 +111,9 @@ pub fn Plan.combining(region: Region, best_trips: [MeasuredTour], picks: [Pick])
     invariant every delivery: Delivery {
       received(runs, delivery) + ordered(left, delivery) == ordered(region.week.orders, delivery)
     }
+
+    invariant total_empty(runs) + empty_if_separate(best_trips, left)
+      <= empty_if_separate(best_trips, region.week.orders)
 
     run = circuit_run(region, best_trips, pick)
     deduct(edit left, pick, run.tour.hauls)
@@ -89,6 +130,14 @@ fn deduct(edit left: List<Order>, pick: Pick, hauls: [Haul]) {
   }
 
   claim are_same_hauls(left, old left)
+  claim every trips: List<MeasuredTour> {
+    if trips.size == left.size {
+      empty_if_separate(trips, left)
+          + pick.times * pick.orders.sum(order => trips[order].empty.units)
+        == empty_if_separate(trips, old left)
+    }
+  }
+
   claim every delivery: Delivery {
     ordered(left, delivery) + pick.times * hauls.count(haul => is_part_of(haul, delivery))
       == ordered(old left, delivery)
@@ -101,8 +150,41 @@ fn deduct(edit left: List<Order>, pick: Pick, hauls: [Haul]) {
         == ordered(old left, delivery)
     }
 
+    invariant every trips: List<MeasuredTour> {
+      if trips.size == left.size {
+        empty_if_separate(trips, left)
+          + pick.times * pick.orders[..at].sum(done => trips[done].empty.units)
+          == empty_if_separate(trips, old left)
+      }
+    }
+
     if left[order].loads < pick.times { panic("the picks carry more loads than were ordered") }
+    spec before = left
     left[order].loads -= pick.times
+    prove every trips: List<MeasuredTour> {
+      if trips.size == left.size {
+        empty_if_separate(trips, left) + pick.times * trips[order].empty.units
+          == empty_if_separate(trips, before)
+      }
+    } by { one_order_changed(trips, before, left, order) }
+  }
+}
+
+proof fn one_order_changed(trips: [MeasuredTour], before: [Order], after: [Order], changed: Int) {
+  require 0 <= changed < before.size and after.size == before.size
+  require every at, order in after { at == changed or order.loads == before[at].loads }
+  claim if trips.size == before.size {
+    empty_if_separate(trips, before) - empty_if_separate(trips, after)
+      == (before[changed].loads - after[changed].loads) * trips[changed].empty.units
+  }
+
+  if trips.size == before.size {
+    sum_differs_at(
+      range_list(0, trips.size),
+      changed,
+      at => before[at].loads * trips[at].empty.units,
+      at => after[at].loads * trips[at].empty.units,
+    )
   }
 }
 
@@ -112,6 +194,7 @@ fn separate_runs(region: Region, trips: [MeasuredTour], orders: [Order]) -> List
   proved require every at, trip in trips { is_measured_trip(region, trip, orders[at].haul()) }
   claim every run in result { is_sound(region, run) and run.tour.hauls.size == 1 }
   claim every delivery: Delivery { received(result, delivery) == ordered(orders, delivery) }
+  claim total_empty(result) == empty_if_separate(trips, orders)
 
   var runs = List<Run>()
   for at, order in orders {
@@ -131,6 +214,7 @@ fn circuit_run(region: Region, best_trips: [MeasuredTour], pick: Pick) -> Run {
   proved require are_best_trips(region, best_trips)
   claim is_sound(region, result) and result.times == pick.times
   claim result.tour.hauls.size == pick.orders.size
+  claim result.empty.units < pick.orders.sum(order => best_trips[order].empty.units)
   claim every at, order in pick.orders {
     order < best_trips.size and result.tour.hauls[at] == region.week.orders[order].haul()
   }
@@ -145,4 +229,8 @@ fn circuit_run(region: Region, best_trips: [MeasuredTour], pick: Pick) -> Run {
   Run { tour: best.tour, times: pick.times, empty: best.empty }
 }
 
-pub fn Plan.empty(self) -> Km { @runs.sum(run => run.empty * run.times) }
+pub fn Plan.empty(self) -> Km {
+  claim result.units == total_empty(@runs)
+
+  @runs.sum(run => run.empty * run.times)
+}

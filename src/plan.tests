@@ -1,5 +1,6 @@
 import sim
 import tasks
+import ./old_planner { OldPlanner }
 import ./samples { region_of, two_valleys }
 
 fn summary(plan: Plan) -> List<Text> {
@@ -32,4 +33,18 @@ test "a pick that would break a rule stops the program" {
   expect tasks.isolated(
     () => Plan.combining(region, best_trips, [pick]).empty()
   ) fails tasks.StopReport { .. }
+}
+
+test "the old plan sends every load out and back" {
+  region = region_of(two_valleys())
+  plan = Plan.out_and_back(region, OldPlanner.out_and_back(region.week, region.times))
+  expect summary(plan) == ["5 sawlogs Westby", "4 pulpwood Westby", "2 chips Easton"]
+  expect plan.empty() == 1532.5
+}
+
+test "an old plan that breaks a rule is refused" {
+  region = region_of(two_valleys())
+  bunk = Truck { yard: "Westby", trailer: "bunk" }
+  expect Plan.out_and_back(region, [bunk, bunk]) fails WrongOldPlan {}
+  expect Plan.out_and_back(region, [bunk, bunk, bunk]) fails WrongOldPlan {}
 }
