@@ -2,7 +2,12 @@
 //
 // Reads a week's roads, yards and orders, and prints the tours that deliver them.
 import cli
+import glue
 import io
+import ./plan
+import ./planner
+import ./report
+import ./trips
 import ./week { Week }
 
 const program = "loaded-both-ways"
@@ -14,9 +19,11 @@ data Options {
 
 Options is cli.Cli { week as "WEEK" }
 
-table Problem | exit_code: u8 {
-  bad_input   | 2
-  lost_output | 3
+table Problem   | exit_code: u8 {
+  undeliverable | 1
+  bad_input     | 2
+  lost_output   | 3
+  old_module    | 4
 }
 
 data Failure { problem: Problem, messages: List<Text> }
@@ -29,9 +36,25 @@ fn read_week(file: cli.FileOrDash) -> Week {
   Week.read(source) catch e { fail Failure { problem: :bad_input, messages: e.mistakes } }
 }
 
+fn output_for(take week: Week) -> Text {
+  {
+    region = planner.with_road_times(week)
+    report.plan_text(planner.compare(region))
+  } catch e {
+    fail match e {
+      trips.Undeliverable(refusal) => Failure { problem: :undeliverable, messages: refusal.reasons }
+      glue.LibraryError(cause) => old_module_failure("failed: {cause.message}")
+      plan.WrongOldPlan(_) => old_module_failure("made a plan that can't be driven")
+    }
+  }
+}
+
+fn old_module_failure(what_happened: Str) -> Failure {
+  Failure { problem: :old_module, messages: ["the Python module {what_happened}"] }
+}
+
 fn run(options: Options) {
-  week = read_week(options.week)
-  output = "{week.orders.sum(order => order.loads)} loads ordered\n"
+  output = output_for(read_week(options.week))
   io.with_stdout(add => add(output)) catch e {
     fail Failure { problem: :lost_output, messages: ["the output is incomplete: {e}"] }
   }

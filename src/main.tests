@@ -1,6 +1,9 @@
 // These tests run the real main on a simulated machine.
 import server/scenarios { CommandResult, run_command }
+import ./old_planner { OldPlanner }
 import ./samples
+
+const two_valleys_plan: [u8] = embed "../examples/two-valleys.txt"
 
 fn with_tool(scene: fn()) {
   scenarios.run(main, autostart: false, files: [("week.json", samples.two_valleys_json())], scene)
@@ -8,7 +11,7 @@ fn with_tool(scene: fn()) {
 
 test "a week comes from a file or from standard input" with scenarios {
   with_tool(() => {
-    expected = CommandResult { stdout: "11 loads ordered\n" }
+    expected = CommandResult { stdout: two_valleys_plan.utf8_lossy() }
     expect run_command("week.json") == expected
     expect run_command("-", input: samples.two_valleys_json()) == expected
   })
@@ -26,4 +29,31 @@ test "bad input ends with 2" with scenarios {
 
     expect run_command("").exit_code == 2
   })
+}
+
+test "a week that can't be delivered ends with 1, and prints no plan" with scenarios {
+  with_tool(() => {
+    input = samples.two_valleys_json().replace(`["chips"]`, `["bark"]`)
+    expect run_command("-", input: input) == CommandResult {
+      exit_code: 1,
+      stderr: "loaded-both-ways: can't deliver chips from Spruce Lake to West Pulp: "
+        + "no yard has a trailer for it\n",
+    }
+  })
+}
+
+test "a week with no orders needs no tours" {
+  var week = samples.two_valleys()
+  week.orders = []
+  output = output_for(week)
+  expect output.starts_with("From Westby: 0 tours\n\nFrom Easton: 0 tours\n")
+  expect output.ends_with("The new plan drives as far empty as the old one.\n")
+}
+
+test "a wrong answer from the Python module is reported as that" {
+  OldPlanner.out_and_back.answer_next([])
+  expect output_for(samples.two_valleys()) fails Failure {
+    problem: :old_module,
+    messages: ["the Python module made a plan that can't be driven"],
+  }
 }

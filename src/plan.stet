@@ -70,6 +70,7 @@ pub data WrongOldPlan {}
 
 // Sends each order's loads out and back on the truck that the old module gave it.
 pub fn Plan.out_and_back(region: Region, trucks: [Truck]) -> Plan {
+  from region
   claim if succeeds { identical(result.region, region) }
   claim every best: List<MeasuredTour> {
     if succeeds and are_best_trips(region, best) {
@@ -100,6 +101,7 @@ pub data Pick { orders: List<Size>, times: Size }
 // Drives the picked circuits, and sends each load that's left on its best separate trip. Whatever
 // chose the picks needs no proof, since one that would break a rule is a panic here.
 pub fn Plan.combining(region: Region, best_trips: [MeasuredTour], picks: [Pick]) -> Plan {
+  from region
   proved require are_best_trips(region, best_trips)
   claim identical(result.region, region)
   claim total_empty(result.runs) <= empty_if_separate(best_trips, region.week.orders)
@@ -153,7 +155,7 @@ fn deduct(edit left: List<Order>, pick: Pick, hauls: [Haul]) {
     invariant every trips: List<MeasuredTour> {
       if trips.size == left.size {
         empty_if_separate(trips, left)
-          + pick.times * pick.orders[..at].sum(done => trips[done].empty.units)
+            + pick.times * pick.orders[..at].sum(done => trips[done].empty.units)
           == empty_if_separate(trips, old left)
       }
     }
@@ -166,7 +168,9 @@ fn deduct(edit left: List<Order>, pick: Pick, hauls: [Haul]) {
         empty_if_separate(trips, left) + pick.times * trips[order].empty.units
           == empty_if_separate(trips, before)
       }
-    } by { one_order_changed(trips, before, left, order) }
+    } by {
+      one_order_changed(trips, before, left, order)
+    }
   }
 }
 

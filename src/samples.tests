@@ -1,5 +1,5 @@
 // Weeks that several modules' tests use.
-import ./old_planner { OldPlanner }
+import ./planner
 import ./tours { Region }
 import ./week { Haul, Week }
 
@@ -9,9 +9,7 @@ pub fn two_valleys_json() -> Text { two_valleys_file.utf8_lossy() }
 pub fn two_valleys() -> Week { Week.read(two_valleys_file) }
 
 // Asks the real Python for a week's road times.
-pub fn region_of(take week: Week) -> Region {
-  Region { times: OldPlanner.road_times(week.roads, week.sites()), week }
-}
+pub fn region_of(take week: Week) -> Region { planner.with_road_times(week) }
 
 // The hauls of the two valleys.
 pub const sawlogs = Haul { wood: "sawlogs", forest: "Pine Ridge", mill: "East Sawmill" }

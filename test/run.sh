@@ -4,7 +4,7 @@ set -eu
 examples=$(dirname "$0")/../examples
 
 "$PROGRAM" "$examples/two-valleys.json" > out
-grep -qF '11 loads ordered' out
+diff "$examples/two-valleys.txt" out
 
 code=0
 "$PROGRAM" missing.json 2> err || code=$?

@@ -1,0 +1,29 @@
+// Plans a week twice: as the old module would, and with combined tours.
+import ./old_planner { OldPlanner }
+import ./plan { Plan, total_empty }
+import ./tours { Region }
+import ./trips
+import ./week { Week }
+
+pub data Comparison { old_plan: Plan, new_plan: Plan }
+
+pub fn with_road_times(take week: Week) -> Region {
+  claim if succeeds { identical(result.week, old week) }
+
+  Region { times: OldPlanner.road_times(week.roads, week.sites()), week }
+}
+
+pub fn compare(region: Region) -> Comparison {
+  claim if succeeds {
+    identical(result.old_plan.region, region) and identical(result.new_plan.region, region)
+  }
+
+  // Nobody is worse off for switching: the new plan never drives farther empty than the old.
+  claim if succeeds {
+    total_empty(result.new_plan.runs) <= total_empty(result.old_plan.runs)
+  }
+
+  best_trips = trips.best_trips(region)
+  old_plan = Plan.out_and_back(region, OldPlanner.out_and_back(region.week, region.times))
+  Comparison { old_plan, new_plan: Plan.combining(region, best_trips, []) }
+}
