@@ -1,7 +1,8 @@
 // Weeks that several modules' tests use.
+import random
 import ./planner
 import ./tours { Region }
-import ./week { Haul, Week }
+import ./week { Haul, Km, Order, Road, Trailer, Week, Yard }
 
 const two_valleys_file: [u8] = embed "../examples/two-valleys.json"
 
@@ -15,3 +16,55 @@ pub fn region_of(take week: Week) -> Region { planner.with_road_times(week) }
 pub const sawlogs = Haul { wood: "sawlogs", forest: "Pine Ridge", mill: "East Sawmill" }
 pub const pulpwood = Haul { wood: "pulpwood", forest: "Spruce Lake", mill: "West Pulp" }
 pub const chips = Haul { wood: "chips", forest: "Spruce Lake", mill: "West Pulp" }
+
+// Makes up a small week on a few places, where ties, slow short cuts and shared sites are common.
+// Every order can be delivered, but the shift often rules out a circuit.
+pub fn small_region(seed: Int, order_count: Size, most_loads: Int) -> Region {
+  var rng = random.new(seed), roads = List<Road>(), orders = List<Order>()
+  for place in 1..10 {
+    roads.push(Road {
+      from: "P{min(place, 6)}",
+      to: "P{rng.below(min(place, 6))}",
+      km: Km.units(rng.between(0, 12) * 50 + rng.below(2)),
+      kmh: rng.between(2, 5) * 20,
+    })
+  }
+
+  while orders.size < order_count {
+    order = Order {
+      mill: "P{rng.below(7)}",
+      wood: ["fir", "fir", "pine", "chips"][rng.below(4)],
+      forest: "P{rng.below(7)}",
+      loads: 1 + rng.below(most_loads),
+    }
+
+    if not orders.any(other => other.haul() == order.haul()) { orders.push(order) }
+  }
+
+  var region = region_of(Week {
+    shift_minutes: 10_080,
+    loading_minutes: rng.below(30),
+    unloading_minutes: rng.below(30),
+    trailers: [
+      Trailer { name: "bunk", carries: ["fir", "pine"] },
+      Trailer { name: "van", carries: ["pine", "chips"] },
+    ],
+    yards: [
+      Yard { name: "P{rng.below(3)}", trailers: ["bunk"] },
+      Yard { name: "P{3 + rng.below(4)}", trailers: ["van", "bunk"] },
+    ],
+    roads,
+    orders,
+  })
+
+  longest_trip = orders
+      .filter_map(
+        order => region.itinerary(
+          region.best_tour([order.haul()])?.tour else panic("all places are joined")
+        )?.minutes
+      )
+      .max()
+    else 0
+  region.week.shift_minutes = longest_trip + rng.below(2 * longest_trip + 1)
+  region
+}
