@@ -1,9 +1,10 @@
-// loaded-both-ways WEEK
+// loaded-both-ways [--circuits] WEEK
 //
 // Reads a week's roads, yards and orders, and prints the tours that deliver them.
 import cli
 import glue
 import io
+import ./circuits
 import ./plan
 import ./planner
 import ./report
@@ -15,6 +16,7 @@ const program = "loaded-both-ways"
 // Combines a week's timber hauls into tours that cut empty driving.
 data Options {
   week: cli.FileOrDash,  // a JSON file of roads, yards and orders, or - for standard input
+  circuits: Bool,        // list every circuit that saves empty driving, in place of the plan
 }
 
 Options is cli.Cli { week as "WEEK" }
@@ -36,10 +38,14 @@ fn read_week(file: cli.FileOrDash) -> Week {
   Week.read(source) catch e { fail Failure { problem: :bad_input, messages: e.mistakes } }
 }
 
-fn output_for(take week: Week) -> Text {
+fn output_for(take week: Week, lists_circuits: Bool = false) -> Text {
   {
     region = planner.with_road_times(week)
-    report.plan_text(planner.compare(region))
+    if lists_circuits {
+      report.circuits_text(region.week.orders, circuits.list(region, trips.best_trips(region)))
+    } else {
+      report.plan_text(planner.compare(region))
+    }
   } catch e {
     fail match e {
       trips.Undeliverable(refusal) => Failure { problem: :undeliverable, messages: refusal.reasons }
@@ -54,7 +60,7 @@ fn old_module_failure(what_happened: Str) -> Failure {
 }
 
 fn run(options: Options) {
-  output = output_for(read_week(options.week))
+  output = output_for(read_week(options.week), options.circuits)
   io.with_stdout(add => add(output)) catch e {
     fail Failure { problem: :lost_output, messages: ["the output is incomplete: {e}"] }
   }

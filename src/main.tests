@@ -57,3 +57,16 @@ test "a wrong answer from the Python module is reported as that" {
     messages: ["the Python module made a plan that can't be driven"],
   }
 }
+
+test "--circuits lists the circuits in place of the plan" with scenarios {
+  with_tool(() => {
+    expect run_command("--circuits week.json") == CommandResult {
+      stdout: "Saves 240.0 km: sawlogs from Pine Ridge to East Sawmill, "
+        + "then pulpwood from Spruce Lake to West Pulp\n",
+    }
+
+    short_shift = samples.two_valleys_json().replace("600", "360")
+    expect run_command("--circuits -", input: short_shift)
+      == CommandResult { stdout: "No circuit saves empty driving.\n" }
+  })
+}

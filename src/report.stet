@@ -1,10 +1,11 @@
 // Writes the plan as the dispatcher reads it.
 import unicode
+import ./circuits { Circuit }
 import ./clock
 import ./plan { Plan, Run }
 import ./planner { Comparison }
 import ./tours { Itinerary, Region }
-import ./week { Km }
+import ./week { Km, Order }
 
 type Percent = Decimal(1)
 
@@ -13,6 +14,20 @@ pub fn plan_text(comparison: Comparison) -> Text {
   sections = plan.region.week.yards.map(yard => yard_section(plan, yard.name))
     + [deliveries(plan), comparison_table(comparison), verdict(comparison)]
   sections.join("\n")
+}
+
+// Lists circuits one to a line, with the greatest saving first.
+pub fn circuits_text(orders: [Order], take circuits: List<Circuit>) -> Text {
+  if circuits.is_empty() { return "No circuit saves empty driving.\n" }
+
+  circuits.sort_by_int(circuit => -circuit.saving)
+  var text = ""
+  for circuit in circuits {
+    hauls = circuit.orders.map(order => orders[order].haul().description()).join(", then ")
+    text.add("Saves {km(Km.units(circuit.saving))}: {hauls}\n")
+  }
+
+  text
 }
 
 fn yard_section(plan: Plan, yard: Str) -> Text {
