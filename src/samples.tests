@@ -1,5 +1,6 @@
 // Weeks that several modules' tests use.
 import random
+import ./circuits { Circuit }
 import ./planner
 import ./tours { Region }
 import ./week { Haul, Km, Order, Road, Trailer, Week, Yard }
@@ -67,4 +68,23 @@ pub fn small_region(seed: Int, order_count: Size, most_loads: Int) -> Region {
     else 0
   region.week.shift_minutes = longest_trip + rng.below(2 * longest_trip + 1)
   region
+}
+
+// Makes up circuits and each order's loads, with no map behind them. Savings are often equal.
+pub fn made_up_circuits(
+  seed: Int,
+  order_count: Size,
+  circuit_count: Size,
+  most_loads: Int,
+) -> (List<Circuit>, List<Int>) {
+  var rng = random.new(seed), circuits = List<Circuit>(), loads = List<Int>()
+  for _ in 0..order_count { loads.push(rng.below(most_loads + 1)) }
+  spread = [3, 20, 3000][rng.below(3)]
+  for _ in 0..circuit_count {
+    var orders = List<Size>()
+    for _ in 0..2 + rng.below(2) { orders.push(rng.below(order_count)) }
+    circuits.push(Circuit { saving: spread * (orders.size - 1) + rng.below(spread), orders })
+  }
+
+  (circuits, loads)
 }
