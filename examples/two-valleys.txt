@@ -1,16 +1,18 @@
-From Westby: 9 tours
+From Westby: 5 tours
 
-  5 × bunk, 1 load, 132.5 km empty
+  4 × bunk, 2 loads, 37.5 km empty (277.5 km as separate trips)
+    0:00  Westby → Pine Ridge          10.0 km  (empty)
+    0:45  Pine Ridge → East Sawmill   132.5 km  sawlogs
+    2:53  East Sawmill → Spruce Lake   22.5 km  (empty)
+    3:56  Spruce Lake → West Pulp     145.0 km  pulpwood
+    6:22  West Pulp → Westby            5.0 km  (empty)
+    6:28  home
+
+  1 × bunk, 1 load, 132.5 km empty
     0:00  Westby → Pine Ridge         10.0 km  (empty)
     0:45  Pine Ridge → East Sawmill  132.5 km  sawlogs
     2:53  East Sawmill → Westby      122.5 km  (empty)
     4:26  home
-
-  4 × bunk, 1 load, 145.0 km empty
-    0:00  Westby → Spruce Lake     140.0 km  (empty)
-    2:30  Spruce Lake → West Pulp  145.0 km  pulpwood
-    4:56  West Pulp → Westby         5.0 km  (empty)
-    5:02  home
 
 From Easton: 2 tours
 
@@ -27,6 +29,7 @@ West Pulp     pulpwood        4          4
 
           Tours  Hours      Loaded       Empty
 Old plan     11  52:22  1,532.5 km  1,532.5 km
-New plan     11  52:22  1,532.5 km  1,532.5 km
+New plan      7  40:22  1,532.5 km    572.5 km
 
-The new plan drives as far empty as the old one.
+The new plan saves 960.0 km of empty driving (62.6%).
+No other choice of tours saves more.

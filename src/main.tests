@@ -47,7 +47,7 @@ test "a week with no orders needs no tours" {
   week.orders = []
   output = output_for(week)
   expect output.starts_with("From Westby: 0 tours\n\nFrom Easton: 0 tours\n")
-  expect output.ends_with("The new plan drives as far empty as the old one.\n")
+  expect output.contains("The new plan drives as far empty as the old one.\n")
 }
 
 test "a wrong answer from the Python module is reported as that" {

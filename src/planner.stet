@@ -1,11 +1,14 @@
 // Plans a week twice: as the old module would, and with combined tours.
+import ./choice
+import ./circuits
 import ./old_planner { OldPlanner }
 import ./plan { Plan, total_empty }
 import ./tours { Region }
 import ./trips
-import ./week { Week }
+import ./week { Km, Week }
 
-pub data Comparison { old_plan: Plan, new_plan: Plan }
+// The best possible plan saves at most `shortfall` more than the new one.
+pub data Comparison { old_plan: Plan, new_plan: Plan, shortfall: Km }
 
 pub fn with_road_times(take week: Week) -> Region {
   claim if succeeds { identical(result.week, old week) }
@@ -25,5 +28,8 @@ pub fn compare(region: Region) -> Comparison {
 
   best_trips = trips.best_trips(region)
   old_plan = Plan.out_and_back(region, OldPlanner.out_and_back(region.week, region.times))
-  Comparison { old_plan, new_plan: Plan.combining(region, best_trips, []) }
+  loads = region.week.orders.map(order => Int(order.loads))
+  chosen = choice.choose(circuits.list(region, best_trips), loads)
+  new_plan = Plan.combining(region, best_trips, chosen.picks)
+  Comparison { old_plan, new_plan, shortfall: Km.units(chosen.shortfall) }
 }

@@ -11,8 +11,11 @@ type Percent = Decimal(1)
 
 pub fn plan_text(comparison: Comparison) -> Text {
   plan = comparison.new_plan
-  sections = plan.region.week.yards.map(yard => yard_section(plan, yard.name))
-    + [deliveries(plan), comparison_table(comparison), verdict(comparison)]
+  sections = plan.region.week.yards.map(yard => yard_section(plan, yard.name)) + [
+    deliveries(plan),
+    comparison_table(comparison),
+    verdict(comparison) + optimality(comparison.shortfall),
+  ]
   sections.join("\n")
 }
 
@@ -112,6 +115,11 @@ fn verdict(comparison: Comparison) -> Text {
     saved.units.mul_div(1000, before.units, :half_even) else panic("it's at most 1000")
   )
   "The new plan saves {km(saved)} of empty driving ({share}%).\n"
+}
+
+fn optimality(shortfall: Km) -> Text {
+  if shortfall == 0 { return "No other choice of tours saves more.\n" }
+  "Another choice of tours might save up to {km(shortfall)} more.\n"
 }
 
 fn empty_if_separate(region: Region, run: Run) -> Km {
