@@ -57,9 +57,16 @@ fn small_problem(seed: Int) -> (List<Circuit>, List<Int>) {
   )
 }
 
-test "a choice is never further from the best than it says" (seed: u32) {
+test "a small problem gets the best choice" (seed: u32) {
   (circuits, loads) = small_problem(seed)
   choice = choose(circuits, loads)
+  expect_consistent(choice, circuits, loads)
+  expect choice.saving == plain_best(circuits, loads) and choice.shortfall == 0
+}
+
+test "a search that stops early is never further from the best than it says" (seed: u32) {
+  (circuits, loads) = small_problem(seed)
+  choice = choose(circuits, loads, each(1, 30_000))
   expect_consistent(choice, circuits, loads)
   expect choice.saving <= plain_best(circuits, loads) <= choice.saving + choice.shortfall
 }
