@@ -70,3 +70,20 @@ test "--circuits lists the circuits in place of the plan" with scenarios {
       == CommandResult { stdout: "No circuit saves empty driving.\n" }
   })
 }
+
+// Changes one byte of the sample week, or cuts it off there.
+test "damaged input is planned or refused, and never crashes" (position: u16, new_byte: u8?) {
+  var input = samples.two_valleys_json().into_bytes()
+  index = Int(position) % input.size
+  if new_byte is some(byte) { input[index] = byte } else { input.truncate(index) }
+
+  week = Week.read(input) catch e {
+    expect not e.mistakes.is_empty()
+    return
+  }
+
+  _ = output_for(week) catch failure {
+    expect failure.problem == :undeliverable
+    return
+  }
+}

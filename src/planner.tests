@@ -1,0 +1,104 @@
+import ./samples { small_region }
+import ./week { Haul, Road }
+
+// The model follows the spec's words, and uses only the week and its road times.
+
+// Returns how far a truck runs empty, in tenths of a kilometre, if it gets home within the shift.
+fn drive(region: Region, yard: Str, hauls: [Haul]) -> Int? {
+  var stops: List<Text> = [yard]
+  for haul in hauls { stops += [haul.forest, haul.mill] }
+  stops.push(yard)
+
+  var minutes = hauls.size * (region.week.loading_minutes + region.week.unloading_minutes)
+  var empty = 0
+  for at in 0..stops.size - 1 {
+    route = region.times[stops[at]][stops[at + 1]]
+    minutes += route.minutes
+    if at % 2 == 0 { empty += route.km.units }
+  }
+
+  if minutes <= region.week.shift_minutes { empty } else { none }
+}
+
+fn least_for_tour(region: Region, hauls: [Haul]) -> Int? {
+  woods = hauls.map(haul => haul.wood)
+  suitable = region.week.trailers.filter(trailer => woods.all(wood => trailer.carries.has(wood)))
+  region.week.yards
+    .filter(yard => suitable.any(trailer => yard.trailers.has(trailer.name)))
+    .filter_map(yard => drive(region, yard.name, hauls))
+    .min()
+}
+
+// Tries every sequence of up to three loads as the next tour, and remembers what it has worked out.
+fn least_for_week(
+  tours: [(List<Int>, Int)],
+  left: List<Int>,
+  edit known: Map<List<Int>, Int>,
+) -> Int {
+  if left.all(count => count == 0) { return 0 }
+  if known.get(left) is some(least) { return least }
+
+  var least = Int.max_value()
+  for (orders, empty) in tours {
+    var rest = copy left
+    for order in orders { rest[order] -= 1 }
+    if rest.all(count => count >= 0) {
+      least = min(least, empty + least_for_week(tours, rest, edit known))
+    }
+  }
+
+  known[left] = least
+  least
+}
+
+fn least_empty(region: Region) -> Int {
+  orders = region.week.orders
+  var sequences = List<List<Int>>()
+  for a in 0..orders.size {
+    sequences.push([a])
+    for b in 0..orders.size {
+      sequences.push([a, b])
+      for c in 0..orders.size { sequences.push([a, b, c]) }
+    }
+  }
+
+  tours = sequences.filter_map(sequence => {
+    least_for_tour(region, sequence.map(order => orders[order].haul()))
+      .map(empty => (sequence, empty))
+  })
+
+  var known = Map<List<Int>, Int>()
+  least_for_week(tours, orders.map(order => Int(order.loads)), edit known)
+}
+
+test "a small week gets the least empty driving that any tours could give" (seed: u32) {
+  region = small_region(seed, 4, 3)
+  comparison = compare(region)
+  expect comparison.new_plan.empty().units == least_empty(region)
+  expect comparison.shortfall == 0
+}
+
+test "where everything is in one place, nothing is combined" {
+  var week = samples.two_valleys()
+  for edit road in week.roads { road.km = 0 }
+  region = with_road_times(week)
+  expect compare(region).new_plan.runs.all(run => run.tour.hauls.size == 1)
+}
+
+test "a separate trip leaves from the yard with the least empty driving" {
+  // The old module takes the quickest yard, which here runs farther empty than the other.
+  var week = samples.two_valleys()
+  week.orders.truncate(1)
+  week.yards[0].name = "Depot"
+  week.yards[1].name = "Camp"
+  week.roads += [
+    Road { from: "Depot", to: "Westby", km: 10.0, kmh: 100 },
+    Road { from: "Camp", to: "Westby", km: 5.0, kmh: 10 },
+  ]
+
+  week.shift_minutes = 360
+  region = with_road_times(week)
+  comparison = compare(region)
+  expect comparison.old_plan.runs[0].tour.yard == "Depot" and comparison.old_plan.empty() == 762.5
+  expect comparison.new_plan.runs[0].tour.yard == "Camp" and comparison.new_plan.empty() == 712.5
+}
