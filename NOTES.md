@@ -20,3 +20,18 @@
 5. The new plan never drives farther empty than the old one.
 6. A week that can't be delivered in full is refused, with the orders at fault. No part of a plan
    is printed.
+
+## Other rules
+- The plan aims at the least empty distance, and not at the fewest hours or tours.
+- Trucks take the quickest route, and the shorter of two that are equally quick. They're as fast
+  loaded as empty. Each road is rounded up to a second, and each drive between stops to a minute.
+- A tour may take exactly the whole shift. It keeps one trailer, and carries one load at a time.
+- A tour may take two or three loads of the same order.
+- Three loads make a circuit only if that beats every way of splitting them up. `--circuits` lists
+  each set of loads once, in its best sequence, with the greatest saving first.
+- The old plan uses the yard with the quickest trip, and the new plan the one with the least empty
+  driving, so a saving can come from a change of yard alone. A tie goes to the yard and trailer
+  listed first.
+- An order for no loads is ignored. Two orders with the same mill, wood and forest are refused, as
+  are a repeated yard or trailer and an unknown field. Names have to match exactly.
+- The same file always gets the same plan.

@@ -16,7 +16,7 @@ const program = "loaded-both-ways"
 // Combines a week's timber hauls into tours that cut empty driving.
 data Options {
   week: cli.FileOrDash,  // a JSON file of roads, yards and orders, or - for standard input
-  circuits: Bool,        // list every circuit that saves empty driving, in place of the plan
+  circuits: Bool,        // list the circuits that the plan is chosen from, in place of the plan
 }
 
 Options is cli.Cli { week as "WEEK" }
