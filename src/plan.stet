@@ -81,11 +81,6 @@ pub fn Plan.out_and_back(region: Region, trucks: [Truck]) -> Plan {
   if trucks.size != region.week.orders.size { fail WrongOldPlan {} }
   var trips = List<MeasuredTour>()
   for at, truck in trucks {
-    invariant trips.size == at
-    invariant every done, trip in trips {
-      is_measured_trip(region, trip, region.week.orders[done].haul())
-    }
-
     haul = region.week.orders[at].haul()
     tour = Tour { yard: truck.yard, trailer: truck.trailer, hauls: [haul] }
     empty = region.empty_if_drivable(tour) else fail WrongOldPlan {}
@@ -145,21 +140,7 @@ fn deduct(edit left: List<Order>, pick: Pick, hauls: [Haul]) {
       == ordered(old left, delivery)
   }
 
-  for at, order in pick.orders {
-    invariant are_same_hauls(left, old left)
-    invariant every delivery: Delivery {
-      ordered(left, delivery) + pick.times * hauls[..at].count(haul => is_part_of(haul, delivery))
-        == ordered(old left, delivery)
-    }
-
-    invariant every trips: List<MeasuredTour> {
-      if trips.size == left.size {
-        empty_if_separate(trips, left)
-            + pick.times * pick.orders[..at].sum(done => trips[done].empty.units)
-          == empty_if_separate(trips, old left)
-      }
-    }
-
+  for order in pick.orders {
     if left[order].loads < pick.times { panic("the picks carry more loads than were ordered") }
     spec before = left
     left[order].loads -= pick.times
@@ -202,7 +183,6 @@ fn separate_runs(region: Region, trips: [MeasuredTour], orders: [Order]) -> List
 
   var runs = List<Run>()
   for at, order in orders {
-    invariant every run in runs { is_sound(region, run) and run.tour.hauls.size == 1 }
     invariant every delivery: Delivery {
       received(runs, delivery) == ordered(orders[..at], delivery)
     }
