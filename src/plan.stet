@@ -52,7 +52,14 @@ spec fn received(runs: [Run], delivery: Delivery) -> Int {
 }
 
 spec fn ordered(orders: [Order], delivery: Delivery) -> Int {
-  orders.sum(order => if is_part_of(order.haul(), delivery) { Int(order.loads) } else { 0 })
+  orders.sum(order => if asks_for(order, delivery) { Int(order.loads) } else { 0 })
+}
+
+// This reads the order itself, so that a slip in `Order.haul` can't be in the claim too.
+spec fn asks_for(order: Order, delivery: Delivery) -> Bool {
+  order.mill == delivery.mill
+    and order.wood == delivery.wood
+    and (delivery.forest is none or delivery.forest == order.forest)
 }
 
 pub spec fn total_empty(runs: [Run]) -> Int { runs.sum(run => run.times * run.empty.units) }
