@@ -1,11 +1,16 @@
-"""Answers the port in old_planner.stet by calling legacy/haulage.py."""
+"""Answers the port in old_planner.stet by calling legacy/haulage.py.
+
+Each function imports it, so that a module which can't be loaded is reported as the module's failure.
+At the top of this file, it would stop the program from starting, with the exit code for bad input.
+"""
 from decimal import Decimal
 
-import haulage
 from stet import Route, Truck
 
 
 def road_times(roads, sites):
+    import haulage
+
     times = haulage.road_times([(road.from_, road.to, road.km, road.kmh) for road in roads], sites)
     return {
         start: {end: Route(minutes, Decimal(km)) for end, (minutes, km) in routes.items()}
@@ -14,6 +19,8 @@ def road_times(roads, sites):
 
 
 def out_and_back(week, times):
+    import haulage
+
     woods = {trailer.name: trailer.carries for trailer in week.trailers}
     trucks = [(yard.name, trailer, woods[trailer]) for yard in week.yards for trailer in yard.trailers]
     hauls = [(order.wood, order.forest, order.mill) for order in week.orders]

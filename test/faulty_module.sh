@@ -1,0 +1,32 @@
+#!/bin/sh
+# Breaks the Python module in a copy of the built program, $PROGRAM. Each fault has to end with 4, a
+# message and no plan.
+set -eu
+here=$(dirname "$0")
+
+name=$(basename "$PROGRAM")
+cp -R "$PROGRAM" "$PROGRAM.foreign" .
+module=$(ls "$name".foreign/*/project/haulage.py)
+rm -rf "$(dirname "$module")/__pycache__"
+
+# Takes a line of Python to add to the module, and the end of the message that it should cause.
+check() {
+  { cat "$here/../legacy/haulage.py"; echo "$1"; } > "$module"
+  code=0
+  "./$name" "$here/../examples/two-valleys.json" > out 2> err || code=$?
+  if [ "$code" != 4 ] || [ -s out ] || [ "$(tail -n 1 err)" != "loaded-both-ways: the Python module $2" ]; then
+    echo "With '$1', it exited with $code and printed:"
+    cat out err
+    exit 1
+  fi
+}
+
+crashed="failed: it crashed, or its answer couldn't be read"
+check 'import lost' "failed: ModuleNotFoundError: No module named 'lost'"
+check 'def road_times(*_): raise ValueError("no map")' 'failed: ValueError: no map'
+check 'def road_times(*_): import os; os._exit(0)' "$crashed"
+check 'def road_times(*_): return {"Westby": {"Easton": (1.5, 2)}}' "$crashed"
+check 'def road_times(*_): return {"Westby": {"Easton": (10 ** 30, 2)}}' "$crashed"
+check 'def out_and_back(*_): import sys; sys.exit()' "$crashed"
+check 'def out_and_back(*_): return [("", "", [])] * 3' "$crashed"
+check 'def out_and_back(*_): return [("Westby", "bunk", [])] * 3' "made a plan that can't be driven"
