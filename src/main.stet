@@ -8,6 +8,7 @@ import ./circuits
 import ./plan
 import ./planner
 import ./report
+import ./road_times
 import ./trips
 import ./week { Week }
 
@@ -50,6 +51,7 @@ fn output_for(take week: Week, lists_circuits: Bool = false) -> Text {
     fail match e {
       trips.Undeliverable(refusal) => Failure { problem: :undeliverable, messages: refusal.reasons }
       glue.LibraryError(cause) => old_module_failure("failed: {cause.message}")
+      road_times.WrongRoadTimes(fault) => old_module_failure(fault.description())
       plan.WrongOldPlan(_) => old_module_failure("made a plan that can't be driven")
     }
   }

@@ -2,6 +2,7 @@
 import server/scenarios { CommandResult, run_command }
 import ./old_planner { OldPlanner }
 import ./samples
+import ./week { Road, Yard }
 
 const two_valleys_plan: [u8] = embed "../examples/two-valleys.txt"
 
@@ -55,6 +56,23 @@ test "a wrong answer from the Python module is reported as that" {
   expect output_for(samples.two_valleys()) fails Failure {
     problem: :old_module,
     messages: ["the Python module made a plan that can't be driven"],
+  }
+}
+
+test "a road time that's out of range is a failure of the Python module" {
+  var week = samples.two_valleys()
+  for at in 0..3000 {
+    from = if at == 0 { "Westby" } else { "J{at}" }
+    week.roads.push(Road { from, to: "J{at + 1}", km: 40_000.0, kmh: 1 })
+  }
+
+  week.yards.push(Yard { name: "J3000", trailers: ["bunk"] })
+  expect output_for(week, each(false, true)) fails Failure {
+    problem: :old_module,
+    messages: [
+      "the Python module gave a route from Westby to J3000 that's out of range: "
+        + "120,000,000.0 km in 7,200,000,000 minutes",
+    ],
   }
 }
 

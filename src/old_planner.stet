@@ -3,26 +3,26 @@ import glue
 import tasks
 import ./week { Km, Name, Road, Week }
 
-pub type RouteLength = Km where 0 <= it <= 1_000_000_000
-pub data Route { minutes: u32, km: RouteLength }
+// Any numbers fit here, so that road_times.stet can say which route is out of range.
+pub data Route { minutes: Int, km: Km }
 
-// The quickest route from each site to each other that it's joined to, as `times[start][end]`.
-pub type RoadTimes = Map<Text, Map<Text, Route>>
+// The quickest route from each site to each other that it's joined to, as `routes[start][end]`.
+pub type Routes = Map<Text, Map<Text, Route>>
 
 pub data Truck { yard: Name, trailer: Name }
 
 pub port OldPlanner {
-  road_times(roads: [Road], sites: [Text]) readonly -> RoadTimes fails glue.LibraryError
+  road_times(roads: [Road], sites: [Text]) readonly -> Routes fails glue.LibraryError
 
   // Returns the truck that the old plan sends out and back for each order.
-  out_and_back(week: Week, times: RoadTimes) readonly -> List<Truck> fails glue.LibraryError
+  out_and_back(week: Week, times: Routes) readonly -> List<Truck> fails glue.LibraryError
 }
 
-pub fn road_times(week: Week) -> RoadTimes {
+pub fn road_times(week: Week) -> Routes {
   contained(() => OldPlanner.road_times(week.roads, week.sites()))
 }
 
-pub fn out_and_back(week: Week, times: RoadTimes) -> List<Truck> {
+pub fn out_and_back(week: Week, times: Routes) -> List<Truck> {
   contained(() => OldPlanner.out_and_back(week, times))
 }
 

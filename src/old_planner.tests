@@ -57,7 +57,7 @@ test "road times match a plain model" (links: List<Link>) {
   model = plain_routes(links)
   for from in 0..5 {
     for to in 0..5 {
-      expect times["{from}"].get("{to}").map(route => (Int(route.minutes), route.km.units))
+      expect times["{from}"].get("{to}").map(route => (route.minutes, route.km.units))
         == model.get((from, to)).map(route => (route.0.ceil_div(60), route.1))
     }
   }

@@ -37,7 +37,7 @@ test "a pick that would break a rule stops the program" {
 
 test "the old plan sends every load out and back" {
   region = region_of(two_valleys())
-  plan = Plan.out_and_back(region, OldPlanner.out_and_back(region.week, region.times))
+  plan = Plan.out_and_back(region, OldPlanner.out_and_back(region.week, region.times.routes))
   expect summary(plan) == ["5 sawlogs Westby", "4 pulpwood Westby", "2 chips Easton"]
   expect plan.empty() == 1532.5
 }

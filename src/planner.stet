@@ -3,6 +3,7 @@ import ./choice
 import ./circuits
 import ./old_planner
 import ./plan { Plan, total_empty }
+import ./road_times { RoadTimes }
 import ./tours { Region }
 import ./trips
 import ./week { Km, Week }
@@ -13,7 +14,7 @@ pub data Comparison { old_plan: Plan, new_plan: Plan, shortfall: Km }
 pub fn with_road_times(take week: Week) -> Region {
   claim if succeeds { identical(result.week, old week) }
 
-  Region { times: old_planner.road_times(week), week }
+  Region { times: RoadTimes.checked(old_planner.road_times(week), week.sites()), week }
 }
 
 pub fn compare(region: Region) -> Comparison {
@@ -27,7 +28,7 @@ pub fn compare(region: Region) -> Comparison {
   }
 
   best_trips = trips.best_trips(region)
-  old_plan = Plan.out_and_back(region, old_planner.out_and_back(region.week, region.times))
+  old_plan = Plan.out_and_back(region, old_planner.out_and_back(region.week, region.times.routes))
   loads = region.week.orders.map(order => Int(order.loads))
   chosen = choice.choose(circuits.list(region, best_trips), loads)
   new_plan = Plan.combining(region, best_trips, chosen.picks)

@@ -12,7 +12,7 @@ fn drive(region: Region, yard: Str, hauls: [Haul]) -> Int? {
   var minutes = hauls.size * (region.week.loading_minutes + region.week.unloading_minutes)
   var empty = 0
   for at in 0..stops.size - 1 {
-    route = region.times[stops[at]][stops[at + 1]]
+    route = region.times.routes[stops[at]][stops[at + 1]]
     minutes += route.minutes
     if at % 2 == 0 { empty += route.km.units }
   }

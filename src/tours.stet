@@ -1,5 +1,6 @@
 // What a tour is, how long it takes, and whether a truck may drive it.
-import ./old_planner { RoadTimes, Route }
+import ./old_planner { Route }
+import ./road_times { RoadTimes, distance, is_joined, minutes }
 import ./week { Haul, Km, Name, Week }
 
 pub data Region { week: Week, times: RoadTimes }
@@ -34,24 +35,24 @@ pub spec fn is_drivable(region: Region, tour: Tour) -> Bool {
 // The distance driven empty, in tenths of a kilometre.
 pub spec fn empty_distance(times: RoadTimes, tour: Tour) -> Int {
   empty_after(times, tour, tour.hauls.size)
-    + distance(times, place_after(tour, tour.hauls.size), tour.yard)
+    + distance(times.routes, place_after(tour, tour.hauls.size), tour.yard)
 }
 
 spec fn tour_minutes(region: Region, tour: Tour) -> Int {
   minutes_after(region, tour, tour.hauls.size)
-    + minutes(region.times, place_after(tour, tour.hauls.size), tour.yard)
+    + minutes(region.times.routes, place_after(tour, tour.hauls.size), tour.yard)
 }
 
 spec fn has_roads(times: RoadTimes, tour: Tour) -> Bool {
   has_roads_for(times, tour, tour.hauls.size)
-    and is_joined(times, place_after(tour, tour.hauls.size), tour.yard)
+    and is_joined(times.routes, place_after(tour, tour.hauls.size), tour.yard)
 }
 
 spec fn has_roads_for(times: RoadTimes, tour: Tour, done: Int) -> Bool {
   every at, haul in tour.hauls {
     if at < done {
-      is_joined(times, place_after(tour, at), haul.forest)
-        and is_joined(times, haul.forest, haul.mill)
+      is_joined(times.routes, place_after(tour, at), haul.forest)
+        and is_joined(times.routes, haul.forest, haul.mill)
     }
   }
 }
@@ -64,35 +65,21 @@ spec fn place_after(tour: Tour, done: Int) -> Str {
 spec fn minutes_after(region: Region, tour: Tour, done: Int) -> Int {
   haul = tour.hauls.get(done - 1) else return 0
   minutes_after(region, tour, done - 1)
-    + minutes(region.times, place_after(tour, done - 1), haul.forest)
+    + minutes(region.times.routes, place_after(tour, done - 1), haul.forest)
     + region.week.loading_minutes
-    + minutes(region.times, haul.forest, haul.mill)
+    + minutes(region.times.routes, haul.forest, haul.mill)
     + region.week.unloading_minutes
 }
 
 spec fn empty_after(times: RoadTimes, tour: Tour, done: Int) -> Int {
   haul = tour.hauls.get(done - 1) else return 0
-  empty_after(times, tour, done - 1) + distance(times, place_after(tour, done - 1), haul.forest)
-}
-
-spec fn is_joined(times: RoadTimes, from: Str, to: Str) -> Bool {
-  times.has(from) and times[from].has(to)
-}
-
-spec fn minutes(times: RoadTimes, from: Str, to: Str) -> Int {
-  if is_joined(times, from, to) { times[from][to].minutes } else { 0 }
-}
-
-spec fn distance(times: RoadTimes, from: Str, to: Str) -> Int {
-  if is_joined(times, from, to) { times[from][to].km.units } else { 0 }
+  empty_after(times, tour, done - 1)
+    + distance(times.routes, place_after(tour, done - 1), haul.forest)
 }
 
 // ## The code
 
-pub fn Region.route(self, from: Str, to: Str) -> Route? {
-  routes = try @times.get(from)
-  routes.get(to)
-}
+pub fn Region.route(self, from: Str, to: Str) -> Route? { @times.route(from, to) }
 
 // Follows a tour from its yard and back. Returns none if no road joins two of its stops.
 pub fn Region.itinerary(self, tour: Tour) -> Itinerary? {

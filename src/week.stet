@@ -4,9 +4,11 @@ import json { Json }
 pub type Name = Text where is_name(it), "must be a name, with no control characters"
 pub type Km = Decimal(1)
 
+pub const top_speed = 200  // km/h
+
 // These ranges are far beyond any real week's. They keep every total within an Int.
 pub type RoadLength = Km where 0 <= it <= 40_000
-pub type Speed = Int where 1 <= it <= 200
+pub type Speed = Int where 1 <= it <= top_speed
 pub type Loads = Int where 0 <= it <= 1_000_000
 pub type Minutes = Int where 0 <= it <= 10_080
 

@@ -5,7 +5,7 @@ set -eu
 here=$(dirname "$0")
 
 name=$(basename "$PROGRAM")
-cp -R "$PROGRAM" "$PROGRAM.foreign" .
+cp -Rp "$PROGRAM" "$PROGRAM.foreign" .
 module=$(ls "$name".foreign/*/project/haulage.py)
 rm -rf "$(dirname "$module")/__pycache__"
 
@@ -27,6 +27,7 @@ check 'def road_times(*_): raise ValueError("no map")' 'failed: ValueError: no m
 check 'def road_times(*_): import os; os._exit(0)' "$crashed"
 check 'def road_times(*_): return {"Westby": {"Easton": (1.5, 2)}}' "$crashed"
 check 'def road_times(*_): return {"Westby": {"Easton": (10 ** 30, 2)}}' "$crashed"
+check 'def road_times(*_): return {}' 'gave no route from Westby to itself'
 check 'def out_and_back(*_): import sys; sys.exit()' "$crashed"
 check 'def out_and_back(*_): return [("", "", [])] * 3' "$crashed"
 check 'def out_and_back(*_): return [("Westby", "bunk", [])] * 3' "made a plan that can't be driven"
