@@ -76,6 +76,19 @@ test "a road time that's out of range is a failure of the Python module" {
   }
 }
 
+// With these times, the sawlogs could go on a tour with the pulpwood, though not on a trip alone.
+test "a detour that's quicker than a road time is a failure of the module, and not of an order" {
+  var routes = copy samples.region_of(samples.two_valleys()).times.routes
+  for yard in ["Westby", "Easton"] { routes["East Sawmill"][yard].minutes = 600 }
+  OldPlanner.road_times.answer_next(routes)
+  expect output_for(samples.two_valleys(), each(false, true)) fails Failure {
+    problem: :old_module,
+    messages: [
+      "the Python module missed a quicker route from East Sawmill to Westby, by way of Pine Ridge",
+    ],
+  }
+}
+
 test "--circuits lists the circuits in place of the plan" with scenarios {
   with_tool(() => {
     expect run_command("--circuits week.json") == CommandResult {
