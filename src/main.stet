@@ -49,7 +49,10 @@ fn output_for(take week: Week, lists_circuits: Bool = false) -> Text {
     }
   } catch e {
     fail match e {
-      trips.Undeliverable(refusal) => Failure { problem: :undeliverable, messages: refusal.reasons }
+      trips.Undeliverable(refusal) => Failure {
+        problem: :undeliverable,
+        messages: refusal.faults.map(fault => fault.message()),
+      }
       glue.LibraryError(cause) => old_module_failure("failed: {cause.message}")
       road_times.WrongRoadTimes(fault) => old_module_failure(fault.description())
       plan.WrongOldPlan(_) => old_module_failure("made a plan that can't be driven")

@@ -1,4 +1,6 @@
 // What a tour is, how long it takes, and whether a truck may drive it.
+part proofs/tours
+
 import ./old_planner { Route }
 import ./road_times { RoadTimes, distance, is_joined, minutes }
 import ./week { Haul, Km, Name, Week }

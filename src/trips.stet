@@ -1,9 +1,19 @@
 // The best separate trip for each order, which is what a combined tour has to beat.
 import ./clock
 import ./tours { MeasuredTour, Region, Tour, empty_distance, is_drivable }
-import ./week { Haul }
+import ./week { Haul, Minutes, Order }
 
-pub data Undeliverable { reasons: List<Text> }
+pub data Undeliverable { faults: List<Fault> }
+
+// An order that can't be delivered, and why.
+pub data Fault { haul: Haul, obstacle: Obstacle }
+pub type Obstacle = no_trailer | no_roads | too_long(quickest: Int, shift: Minutes)
+
+// Some truck can deliver a load of the order, on a tour of any length.
+pub spec fn is_deliverable(region: Region, order: Order) -> Bool {
+  opaque
+  any tour: Tour { is_drivable(region, tour) and tour.hauls.has(order.haul()) }
+}
 
 pub spec fn is_trip_for(region: Region, trip: Tour, haul: Haul) -> Bool {
   trip.hauls == [haul] and is_drivable(region, trip)
@@ -25,35 +35,59 @@ pub spec fn are_best_trips(region: Region, trips: [MeasuredTour]) -> Bool {
     and every at, trip in trips { is_best_trip(region, trip, region.week.orders[at].haul()) }
 }
 
-// Returns a trip for each order. If an order has none, combining can't help it, since a detour by
-// way of other hauls is never quicker than the quickest route.
+// Returns a trip for each order. If an order has none, combining can't help it.
 pub fn best_trips(region: Region) -> List<MeasuredTour> {
   claim if succeeds { are_best_trips(region, result) }
+  claim fails == any order in region.week.orders { not is_deliverable(region, order) }
 
-  // A week is only refused if one of its orders can't be driven from any yard.
-  claim if fails {
-    any order in region.week.orders {
-      every trip: Tour { not is_trip_for(region, trip, order.haul()) }
+  // A refusal names all the orders at fault, once each, and no others.
+  claim if fails Undeliverable(refusal) {
+    refusal.faults.map(fault => fault.haul)
+      == region.week.orders
+        .filter(order => not is_deliverable(region, order))
+        .map(order => order.haul())
+  }
+
+  var trips = List<MeasuredTour>(), faults = List<Fault>()
+  for at, order in region.week.orders {
+    invariant faults.map(fault => fault.haul)
+      == region.week.orders[..at]
+        .filter(other => not is_deliverable(region, other))
+        .map(other => other.haul())
+    invariant faults.is_empty()
+      == every other in region.week.orders[..at] { is_deliverable(region, other) }
+    invariant if faults.is_empty() {
+      trips.size == at and every done, trip in trips {
+        is_best_trip(region, trip, region.week.orders[done].haul())
+      }
+    }
+
+    if best_trip(region, order) is some(trip) {
+      trips.push(trip)
+    } else {
+      faults.push(Fault { haul: order.haul(), obstacle: obstacle(region, order.haul()) })
     }
   }
 
-  var trips = List<MeasuredTour>()
-  for order in region.week.orders {
-    trips.push(region.best_tour([order.haul()])
-      else fail Undeliverable { reasons: reasons(region) })
-  }
-
+  if not faults.is_empty() { fail Undeliverable { faults } }
   trips
 }
 
-fn reasons(region: Region) -> List<Text> {
-  region.week.orders
-    .map(order => order.haul())
-    .filter(haul => region.best_tour([haul]) is none)
-    .map(haul => "can't deliver {haul.description()}: {obstacle(region, haul)}")
+fn best_trip(region: Region, order: Order) -> MeasuredTour? {
+  claim if result is some(best) { is_best_trip(region, best, order.haul()) }
+  claim (result is not none) == is_deliverable(region, order)
+
+  best = region.best_tour([order.haul()])
+  prove every tour: Tour {
+    if is_drivable(region, tour) and tour.hauls.has(order.haul()) { best is not none }
+  } by {
+    if tour.hauls.find(order.haul()) is some(at) { tours.drivable_alone(region, tour, at) }
+  }
+
+  best
 }
 
-fn obstacle(region: Region, haul: Haul) -> Text {
+fn obstacle(region: Region, haul: Haul) -> Obstacle {
   suitable = region.week.yards
     .flat_map(yard => yard.trailers.map(trailer => Tour {
       yard: yard.name,
@@ -61,10 +95,20 @@ fn obstacle(region: Region, haul: Haul) -> Text {
       hauls: [haul],
     }))
     .filter(trip => tours.is_suitable(region.week, trip))
-  if suitable.is_empty() { return "no yard has a trailer for it" }
+  if suitable.is_empty() { return :no_trailer }
 
-  quickest = suitable.filter_map(trip => region.itinerary(trip)?.minutes).min()
-    else return "no roads join its forest, its mill and a yard with a trailer for it"
-  shift = region.week.shift_minutes
-  "the quickest trip takes {clock.hours(quickest)}, and the shift is {clock.hours(shift)}"
+  quickest =
+    suitable.filter_map(trip => region.itinerary(trip)?.minutes).min() else return :no_roads
+  :too_long(quickest, region.week.shift_minutes)
+}
+
+pub fn Fault.message(self) -> Text {
+  reason: Text = match @obstacle {
+    :no_trailer => "no yard has a trailer for it"
+    :no_roads => "no roads join its forest, its mill and a yard with a trailer for it"
+    :too_long(quickest, shift) =>
+      "the quickest trip takes {clock.hours(quickest)}, and the shift is {clock.hours(shift)}"
+  }
+
+  "can't deliver {@haul.description()}: {reason}"
 }

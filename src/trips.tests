@@ -1,5 +1,10 @@
 import ./samples { region_of, two_valleys }
 
+fn reasons(region: Region) -> List<Text> {
+  _ = best_trips(region) catch refusal { return refusal.faults.map(fault => fault.message()) }
+  []
+}
+
 test "each order gets the trip with the least empty driving" {
   trips = best_trips(region_of(two_valleys()))
 
@@ -11,9 +16,8 @@ test "each order gets the trip with the least empty driving" {
 test "an order that no trailer can carry is refused" {
   var week = two_valleys()
   week.yards[1].trailers = ["bunk"]
-  expect best_trips(region_of(week)) fails Undeliverable {
-    reasons: ["can't deliver chips from Spruce Lake to West Pulp: no yard has a trailer for it"],
-  }
+  expect reasons(region_of(week))
+    == ["can't deliver chips from Spruce Lake to West Pulp: no yard has a trailer for it"]
 }
 
 test "every order that overruns the shift is named" {
@@ -25,6 +29,19 @@ test "every order that overruns the shift is named" {
     "can't deliver chips from Spruce Lake to West Pulp: {too_long}",
   ]
   expect best_trips(region_of(week)) fails Undeliverable { .. }
+}
+
+test "only the orders at fault are named, each with its own reason" {
+  var week = two_valleys()
+  week.orders.swap(0, 1)
+  week.shift_minutes = 266
+  week.yards[1].trailers = ["bunk"]
+  expect best_trips(region_of(week)) fails Undeliverable {
+    faults: [
+      Fault { haul: samples.pulpwood, obstacle: :too_long(302, 266) },
+      Fault { haul: samples.chips, obstacle: :no_trailer },
+    ],
+  }
 }
 
 test "an order that no roads serve is refused" {

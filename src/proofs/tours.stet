@@ -1,0 +1,77 @@
+// Why a tour with fewer loads is never harder to drive. This rests on the road times having no
+// shortcuts.
+part of tours
+
+// Leaving out a load leaves a tour that the same truck can drive.
+pub proof fn drivable_without(region: Region, tour: Tour, dropped: Int, shorter: Tour) {
+  require is_drivable(region, tour) and is_without(tour, dropped, shorter)
+  claim is_drivable(region, shorter)
+
+  size = shorter.hauls.size
+  same_start(region, tour, dropped, shorter, dropped)
+  if dropped == size {
+    skip_haul(region, place_after(tour, dropped), tour.hauls[dropped], tour.yard)
+  } else {
+    no_later(region, tour, dropped, shorter, size)
+  }
+}
+
+// Each load of a tour could go on a trip of its own, with the same truck.
+pub proof fn drivable_alone(region: Region, tour: Tour, kept: Int) {
+  require is_drivable(region, tour) and 0 <= kept < tour.hauls.size
+  claim is_drivable(region, Tour { ..tour, hauls: [tour.hauls[kept]] })
+  decreases tour.hauls.size
+
+  if tour.hauls.size > 1 {
+    dropped = if kept == 0 { 1 } else { 0 }
+    shorter = Tour { ..tour, hauls: tour.hauls.without(dropped) }
+    drivable_without(region, tour, dropped, shorter)
+    drivable_alone(region, shorter, max(kept - 1, 0))
+  } else {
+    prove tour.hauls == [tour.hauls[kept]]
+  }
+}
+
+pub spec fn is_without(tour: Tour, dropped: Int, shorter: Tour) -> Bool {
+  0 <= dropped < tour.hauls.size
+    and shorter.yard == tour.yard
+    and shorter.trailer == tour.trailer
+    and shorter.hauls == tour.hauls.without(dropped)
+}
+
+proof fn same_start(region: Region, tour: Tour, dropped: Int, shorter: Tour, done: Int) {
+  require is_without(tour, dropped, shorter) and 0 <= done <= dropped
+  claim minutes_after(region, shorter, done) == minutes_after(region, tour, done)
+  decreases done
+
+  if done > 0 { same_start(region, tour, dropped, shorter, done - 1) }
+}
+
+proof fn no_later(region: Region, tour: Tour, dropped: Int, shorter: Tour, done: Int) {
+  require is_without(tour, dropped, shorter) and has_roads(region.times, tour)
+  require dropped < done <= shorter.hauls.size
+  claim has_roads_for(region.times, shorter, done)
+  claim minutes_after(region, shorter, done) <= minutes_after(region, tour, done + 1)
+  decreases done
+
+  if done == dropped + 1 {
+    same_start(region, tour, dropped, shorter, dropped)
+    skip_haul(region, place_after(tour, dropped), tour.hauls[dropped], tour.hauls[done].forest)
+  } else {
+    no_later(region, tour, dropped, shorter, done - 1)
+  }
+}
+
+proof fn skip_haul(region: Region, from: Str, haul: Haul, to: Str) {
+  require is_joined(region.times.routes, from, haul.forest)
+  require is_joined(region.times.routes, haul.forest, haul.mill)
+  require is_joined(region.times.routes, haul.mill, to)
+  claim is_joined(region.times.routes, from, to)
+  claim minutes(region.times.routes, from, to)
+    <= minutes(region.times.routes, from, haul.forest)
+      + minutes(region.times.routes, haul.forest, haul.mill)
+      + minutes(region.times.routes, haul.mill, to)
+
+  prove not road_times.is_shortcut(region.times.routes, from, haul.forest, haul.mill)
+  prove not road_times.is_shortcut(region.times.routes, from, haul.mill, to)
+}
