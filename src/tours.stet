@@ -40,12 +40,12 @@ pub spec fn empty_distance(times: RoadTimes, tour: Tour) -> Int {
     + distance(times.routes, place_after(tour, tour.hauls.size), tour.yard)
 }
 
-spec fn tour_minutes(region: Region, tour: Tour) -> Int {
+pub spec fn tour_minutes(region: Region, tour: Tour) -> Int {
   minutes_after(region, tour, tour.hauls.size)
     + minutes(region.times.routes, place_after(tour, tour.hauls.size), tour.yard)
 }
 
-spec fn has_roads(times: RoadTimes, tour: Tour) -> Bool {
+pub spec fn has_roads(times: RoadTimes, tour: Tour) -> Bool {
   has_roads_for(times, tour, tour.hauls.size)
     and is_joined(times.routes, place_after(tour, tour.hauls.size), tour.yard)
 }

@@ -1,6 +1,9 @@
 // The best separate trip for each order, which is what a combined tour has to beat.
 import ./clock
-import ./tours { MeasuredTour, Region, Tour, empty_distance, is_drivable }
+import ./tours {
+  MeasuredTour, Region, Tour, empty_distance, has_roads, has_suitable_trailer, is_drivable,
+  tour_minutes,
+}
 import ./week { Haul, Minutes, Order }
 
 pub data Undeliverable { faults: List<Fault> }
@@ -13,6 +16,30 @@ pub type Obstacle = no_trailer | no_roads | too_long(quickest: Int, shift: Minut
 pub spec fn is_deliverable(region: Region, order: Order) -> Bool {
   opaque
   any tour: Tour { is_drivable(region, tour) and tour.hauls.has(order.haul()) }
+}
+
+// What a refusal says of an order is true.
+spec fn is_true_of(region: Region, obstacle: Obstacle, haul: Haul) -> Bool {
+  match obstacle {
+    :no_trailer => every trip: Tour { not is_suitable_trip(region, trip, haul) }
+    :no_roads => (any trip: Tour { is_suitable_trip(region, trip, haul) })
+      and every trip: Tour { not is_joined_trip(region, trip, haul) }
+    :too_long(quickest, shift) => shift == region.week.shift_minutes
+      and (any trip: Tour {
+        is_joined_trip(region, trip, haul) and tour_minutes(region, trip) == quickest
+      })
+      and every trip: Tour {
+        if is_joined_trip(region, trip, haul) { tour_minutes(region, trip) >= quickest }
+      }
+  }
+}
+
+spec fn is_suitable_trip(region: Region, trip: Tour, haul: Haul) -> Bool {
+  trip.hauls == [haul] and has_suitable_trailer(region.week, trip)
+}
+
+spec fn is_joined_trip(region: Region, trip: Tour, haul: Haul) -> Bool {
+  is_suitable_trip(region, trip, haul) and has_roads(region.times, trip)
 }
 
 pub spec fn is_trip_for(region: Region, trip: Tour, haul: Haul) -> Bool {
@@ -46,6 +73,10 @@ pub fn best_trips(region: Region) -> List<MeasuredTour> {
       == region.week.orders
         .filter(order => not is_deliverable(region, order))
         .map(order => order.haul())
+  }
+
+  claim if fails Undeliverable(refusal) {
+    every fault in refusal.faults { is_true_of(region, fault.obstacle, fault.haul) }
   }
 
   var trips = List<MeasuredTour>(), faults = List<Fault>()
@@ -88,18 +119,45 @@ fn best_trip(region: Region, order: Order) -> MeasuredTour? {
 }
 
 fn obstacle(region: Region, haul: Haul) -> Obstacle {
-  suitable = region.week.yards
+  claim is_true_of(region, result, haul)
+
+  suitable = suitable_trips(region, haul)
+  if suitable.is_empty() { return :no_trailer }
+
+  var quickest: Int? = none
+  for at, trip in suitable {
+    invariant if quickest is some(least) {
+      any tried in suitable[..at] {
+        has_roads(region.times, tried) and tour_minutes(region, tried) == least
+      }
+    }
+
+    invariant every tried in suitable[..at] {
+      if has_roads(region.times, tried) {
+        quickest is some(least) and least <= tour_minutes(region, tried)
+      }
+    }
+
+    minutes = region.itinerary(trip)?.minutes else continue
+    quickest = min(minutes, quickest else minutes)
+  }
+
+  :too_long(quickest else return :no_roads, region.week.shift_minutes)
+}
+
+fn suitable_trips(region: Region, haul: Haul) -> List<Tour> {
+  claim every trip in result { is_suitable_trip(region, trip, haul) }
+  claim every trip: Tour {
+    if is_suitable_trip(region, trip, haul) { result.has(trip) }
+  }
+
+  region.week.yards
     .flat_map(yard => yard.trailers.map(trailer => Tour {
       yard: yard.name,
       trailer,
       hauls: [haul],
     }))
     .filter(trip => tours.is_suitable(region.week, trip))
-  if suitable.is_empty() { return :no_trailer }
-
-  quickest =
-    suitable.filter_map(trip => region.itinerary(trip)?.minutes).min() else return :no_roads
-  :too_long(quickest, region.week.shift_minutes)
 }
 
 pub fn Fault.message(self) -> Text {
