@@ -40,6 +40,11 @@ pub spec fn empty_distance(times: RoadTimes, tour: Tour) -> Int {
     + distance(times.routes, place_after(tour, tour.hauls.size), tour.yard)
 }
 
+// The distance driven loaded, in tenths of a kilometre.
+pub spec fn loaded_distance(times: RoadTimes, tour: Tour) -> Int {
+  tour.hauls.sum(haul => distance(times.routes, haul.forest, haul.mill))
+}
+
 pub spec fn tour_minutes(region: Region, tour: Tour) -> Int {
   minutes_after(region, tour, tour.hauls.size)
     + minutes(region.times.routes, place_after(tour, tour.hauls.size), tour.yard)
@@ -79,6 +84,65 @@ spec fn empty_after(times: RoadTimes, tour: Tour, done: Int) -> Int {
     + distance(times.routes, place_after(tour, done - 1), haul.forest)
 }
 
+// ## What an itinerary has to say
+
+// For each haul there's an empty leg to its forest and a loaded one to its mill, and then one home.
+pub spec fn is_itinerary_of(region: Region, tour: Tour, itinerary: Itinerary) -> Bool {
+  opaque
+  done = tour.hauls.size
+  itinerary.legs.size == 2 * done + 1
+    and (every at in 0..done { are_legs_of_haul(region, tour, at, itinerary.legs) })
+    and is_empty_leg(region, tour, done, itinerary.legs[2 * done], tour.yard)
+}
+
+spec fn are_legs_of_haul(region: Region, tour: Tour, at: Int, legs: [Leg]) -> Bool {
+  haul = tour.hauls.get(at) else return false
+  empty = legs.get(2 * at) else return false
+  loaded = legs.get(2 * at + 1) else return false
+  is_empty_leg(region, tour, at, empty, haul.forest)
+    and is_drive(region.times, loaded, haul.forest, haul.mill)
+    and loaded.wood == haul.wood
+    and loaded.leaves == arrival(region.times, empty) + region.week.loading_minutes
+}
+
+spec fn is_empty_leg(region: Region, tour: Tour, done: Int, leg: Leg, to: Str) -> Bool {
+  is_drive(region.times, leg, place_after(tour, done), to)
+    and leg.wood is none
+    and leg.leaves == minutes_after(region, tour, done)
+}
+
+spec fn is_drive(times: RoadTimes, leg: Leg, from: Str, to: Str) -> Bool {
+  leg.from == from and leg.to == to and leg.km.units == distance(times.routes, from, to)
+}
+
+spec fn arrival(times: RoadTimes, leg: Leg) -> Int {
+  leg.leaves + minutes(times.routes, leg.from, leg.to)
+}
+
+// This is the driver's side of it, which looks only at the legs. They lead from the yard and back
+// by road, and none leaves before the truck could have got there and been loaded or unloaded.
+pub spec fn can_be_followed(region: Region, yard: Str, itinerary: Itinerary) -> Bool {
+  opaque
+  first = itinerary.legs.first() else return false
+  last = itinerary.legs.last() else return false
+  first.from == yard
+    and first.leaves == 0
+    and first.wood is none
+    and (every leg in itinerary.legs { is_joined(region.times.routes, leg.from, leg.to) })
+    and (every at in 1..itinerary.legs.size {
+      can_follow(region, itinerary.legs[at - 1], itinerary.legs[at])
+    })
+    and last.to == yard
+    and last.wood is none
+    and arrival(region.times, last) <= itinerary.minutes
+}
+
+spec fn can_follow(region: Region, earlier: Leg, next: Leg) -> Bool {
+  unloading = if earlier.wood is none { 0 } else { Int(region.week.unloading_minutes) }
+  loading = if next.wood is none { 0 } else { Int(region.week.loading_minutes) }
+  next.from == earlier.to and next.leaves >= arrival(region.times, earlier) + unloading + loading
+}
+
 // ## The code
 
 pub fn Region.route(self, from: Str, to: Str) -> Route? { @times.route(from, to) }
@@ -89,13 +153,21 @@ pub fn Region.itinerary(self, tour: Tour) -> Itinerary? {
   claim if result is some(itinerary) {
     itinerary.minutes == tour_minutes(self, tour)
       and itinerary.empty.units == empty_distance(@times, tour)
+      and itinerary.loaded.units == loaded_distance(@times, tour)
   }
+
+  claim if result is some(itinerary) { is_itinerary_of(self, tour, itinerary) }
+  claim if result is some(itinerary) { can_be_followed(self, tour.yard, itinerary) }
 
   var itinerary = Itinerary {}, place = tour.yard
   for at, haul in tour.hauls {
     invariant place == place_after(tour, at) and has_roads_for(@times, tour, at)
     invariant itinerary.minutes == minutes_after(self, tour, at)
     invariant itinerary.empty.units == empty_after(@times, tour, at)
+    invariant itinerary.loaded.units
+      == tour.hauls[..at].sum(done => distance(@times.routes, done.forest, done.mill))
+    invariant itinerary.legs.size == 2 * at
+    invariant every done in 0..at { are_legs_of_haul(self, tour, done, itinerary.legs) }
 
     itinerary.drive(place, haul.forest, none, try @route(place, haul.forest))
     itinerary.minutes += @week.loading_minutes
@@ -105,6 +177,8 @@ pub fn Region.itinerary(self, tour: Tour) -> Itinerary? {
   }
 
   itinerary.drive(place, tour.yard, none, try @route(place, tour.yard))
+  prove is_itinerary_of(self, tour, itinerary)
+  proof legs_join_up(self, tour, itinerary)
   itinerary
 }
 

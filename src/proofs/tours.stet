@@ -1,6 +1,7 @@
-// Why a tour with fewer loads is never harder to drive. This rests on the road times having no
-// shortcuts.
+// Lemmas about tours.
 part of tours
+
+// ## Fewer loads are never harder to drive, since the road times have no shortcuts
 
 // Leaving out a load leaves a tour that the same truck can drive.
 pub proof fn drivable_without(region: Region, tour: Tour, dropped: Int, shorter: Tour) {
@@ -74,4 +75,24 @@ proof fn skip_haul(region: Region, from: Str, haul: Haul, to: Str) {
 
   prove not road_times.is_shortcut(region.times.routes, from, haul.forest, haul.mill)
   prove not road_times.is_shortcut(region.times.routes, from, haul.mill, to)
+}
+
+// ## Itineraries
+
+proof fn legs_join_up(region: Region, tour: Tour, itinerary: Itinerary) {
+  require is_itinerary_of(region, tour, itinerary) and has_roads(region.times, tour)
+  require itinerary.minutes == tour_minutes(region, tour)
+  claim can_be_followed(region, tour.yard, itinerary)
+
+  legs = itinerary.legs
+  prove if tour.hauls.size > 0 { are_legs_of_haul(region, tour, 0, legs) }
+  prove every at, leg in legs { is_joined(region.times.routes, leg.from, leg.to) } by {
+    if at < 2 * tour.hauls.size { prove are_legs_of_haul(region, tour, at / 2, legs) }
+  }
+
+  prove every at in 1..legs.size { can_follow(region, legs[at - 1], legs[at]) } by {
+    prove are_legs_of_haul(region, tour, (at - 1) / 2, legs)
+    if at < 2 * tour.hauls.size { prove are_legs_of_haul(region, tour, at / 2, legs) }
+    cases at % 2 == 0
+  }
 }
