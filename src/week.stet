@@ -39,8 +39,23 @@ fn is_name(text: Str) -> Bool {
   not text.is_blank() and not text.char_list().any(c => c.is_unsafe_to_print() or Int(c) < 32)
 }
 
+// A name means one trailer or one yard, and a haul means one order.
+pub spec fn has_no_repeats(week: Week) -> Bool {
+  week.trailers.all_distinct(trailer => trailer.name)
+    and week.yards.all_distinct(yard => yard.name)
+    and week.orders.all_distinct(order => order.haul())
+}
+
 // Reads a week from JSON. Orders for no loads are left out, since they ask for nothing.
 pub fn Week.read(source: [u8]) -> Week {
+  claim if succeeds { has_no_repeats(result) }
+
+  // Nothing else is left out or changed.
+  claim if succeeds {
+    json.decode_strict<Week>(source) returns written
+      and result == Week { ..written, orders: written.orders.filter(order => order.loads > 0) }
+  }
+
   var week = json.decode_strict<Week>(source) catch e { fail InvalidWeek { mistakes: ["{e}"] } }
   week.orders.retain(order => order.loads > 0)
 
@@ -66,6 +81,8 @@ pub fn Order.haul(self) -> Haul { Haul { wood: @wood, forest: @forest, mill: @mi
 pub fn Haul.description(self) -> Text { "{@wood} from {@forest} to {@mill}" }
 
 fn Week.repeated_entries(self) -> List<Text> {
+  claim result.is_empty() == has_no_repeats(self)
+
   trailers = repeats(@trailers, trailer => trailer.name)
   yards = repeats(@yards, yard => yard.name)
   orders = repeats(@orders, order => order.haul())
@@ -77,8 +94,16 @@ fn Week.repeated_entries(self) -> List<Text> {
 
 // Returns the items that have the same key as an earlier one.
 fn repeats<T: Copy, K: Key + Copy>(items: [T], key: fn(T) -> K) -> List<T> {
+  claim result.is_empty() == items.all_distinct(key)
+
   var seen = Set<K>(), repeated = List<T>()
-  for item in items {
+  for at, item in items {
+    invariant every other: K {
+      seen.has(other) == items[..at].any(earlier => key(earlier) == other)
+    }
+
+    invariant repeated.is_empty() == items[..at].all_distinct(key)
+
     if not seen.add(key(item)) { repeated.push(item) }
   }
 
