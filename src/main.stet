@@ -10,7 +10,7 @@ import ./planner
 import ./report
 import ./road_times
 import ./trips
-import ./week { Week }
+import ./week { Week, has_no_repeats }
 
 const program = "loaded-both-ways"
 
@@ -40,6 +40,8 @@ fn read_week(file: cli.FileOrDash) -> Week {
 }
 
 fn output_for(take week: Week, lists_circuits: Bool = false) -> Text {
+  proved require has_no_repeats(week)
+
   {
     region = planner.with_road_times(week)
     if lists_circuits {

@@ -2,16 +2,19 @@
 import unicode
 import ./circuits { Circuit }
 import ./clock
+import ./figures { Section }
 import ./plan { Plan, Run }
 import ./planner { Comparison }
 import ./tours { Itinerary, Region }
-import ./week { Km, Order }
+import ./week { Km, Order, has_no_repeats }
 
 type Percent = Decimal(1)
 
 pub fn plan_text(comparison: Comparison) -> Text {
+  proved require has_no_repeats(comparison.new_plan.region.week)
+
   plan = comparison.new_plan
-  sections = plan.region.week.yards.map(yard => yard_section(plan, yard.name)) + [
+  sections = figures.sections(plan).map(section => section_text(plan.region, section)) + [
     deliveries(plan),
     comparison_table(comparison),
     verdict(comparison) + optimality(comparison.shortfall),
@@ -33,10 +36,9 @@ pub fn circuits_text(orders: [Order], take circuits: List<Circuit>) -> Text {
   text
 }
 
-fn yard_section(plan: Plan, yard: Str) -> Text {
-  runs = plan.runs.filter(run => run.tour.yard == yard).sorted_by(run => -run.tour.hauls.size)
-  var text = "From {yard}: {runs.sum(run => run.times).with_noun("tour", "tours")}\n"
-  for run in runs { text.add("\n{run_text(plan.region, run)}") }
+fn section_text(region: Region, section: Section) -> Text {
+  var text = "From {section.yard}: {section.tour_count.with_noun("tour", "tours")}\n"
+  for run in section.runs { text.add("\n{run_text(region, run)}") }
   text
 }
 
@@ -44,7 +46,7 @@ fn run_text(region: Region, run: Run) -> Text {
   loads = run.tour.hauls.size.with_noun("load", "loads")
   var heading = "{run.times} × {run.tour.trailer}, {loads}, {km(run.empty)} empty"
   if run.tour.hauls.size > 1 {
-    heading.add(" ({km(empty_if_separate(region, run))} as separate trips)")
+    heading.add(" ({km(figures.empty_if_separate(region, run.tour))} as separate trips)")
   }
 
   itinerary = itinerary_of(region, run)
@@ -120,10 +122,6 @@ fn verdict(comparison: Comparison) -> Text {
 fn optimality(shortfall: Km) -> Text {
   if shortfall == 0 { return "No other choice of tours saves more.\n" }
   "Another choice of tours might save up to {km(shortfall)} more.\n"
-}
-
-fn empty_if_separate(region: Region, run: Run) -> Km {
-  run.tour.hauls.sum(haul => region.best_tour([haul])?.empty else panic("every order has a trip"))
 }
 
 fn itinerary_of(region: Region, run: Run) -> Itinerary {
