@@ -1,6 +1,6 @@
 // Groups and adds up a plan's tours for the report, so that report.stet only has to lay them out.
-import ./plan { Plan, Run }
-import ./tours { MeasuredTour, Region, Tour }
+import ./plan { Delivery, Plan, Run, ordered, received, total_empty }
+import ./tours { MeasuredTour, Region, Tour, loaded_distance, tour_minutes }
 import ./trips { is_best_trip }
 import ./week { Km, Name, has_no_repeats }
 
@@ -45,4 +45,62 @@ pub fn empty_if_separate(region: Region, tour: Tour) -> Km {
 
   best = tour.hauls.map(haul => region.best_tour([haul]) else panic("every order has a trip"))
   best.sum(trip => trip.empty)
+}
+
+// The loads of one kind of wood that a mill ordered, and that the tours bring it.
+pub data Tally { mill: Name, wood: Name, ordered: Int, delivered: Int }
+
+// Counts what the tours deliver, and not what was ordered, so that a reader can compare the two.
+pub fn tallies(plan: Plan) -> List<Tally> {
+  claim every row in result { is_tally_of(plan, row) and row.delivered == row.ordered }
+  claim result.all_distinct(row => (row.mill, row.wood))
+  claim every order in plan.region.week.orders {
+    any row in result { row.mill == order.mill and row.wood == order.wood }
+  }
+
+  wanted = Set.of(plan.region.week.orders.map(order => (order.mill, order.wood)))
+  wanted.keys().sorted().map(((mill, wood)) => tally(plan, mill, wood))
+}
+
+spec fn is_tally_of(plan: Plan, tally: Tally) -> Bool {
+  delivery = Delivery { mill: tally.mill, wood: tally.wood, forest: none }
+  tally.ordered == ordered(plan.region.week.orders, delivery)
+    and tally.delivered == received(plan.runs, delivery)
+}
+
+fn tally(plan: Plan, mill: Name, wood: Name) -> Tally {
+  claim result.mill == mill and result.wood == wood and is_tally_of(plan, result)
+
+  Tally {
+    mill,
+    wood,
+    ordered: plan.region.week.orders.sum(order => if order.mill == mill and order.wood == wood {
+      Int(order.loads)
+    } else {
+      0
+    }),
+    delivered: plan.runs.sum(
+      run => run.times * run.tour.hauls.count(haul => haul.mill == mill and haul.wood == wood)
+    ),
+  }
+}
+
+pub data Totals { tours: Int = 0, minutes: Int = 0, loaded: Km = 0, empty: Km = 0 }
+
+pub fn totals(plan: Plan) -> Totals {
+  claim result.tours == plan.runs.sum(run => run.times)
+  claim result.minutes == plan.runs.sum(run => run.times * tour_minutes(plan.region, run.tour))
+  claim result.loaded.units
+    == plan.runs.sum(run => run.times * loaded_distance(plan.region.times, run.tour))
+  claim result.empty.units == total_empty(plan.runs)
+
+  var totals = Totals { empty: plan.empty() }
+  for run in plan.runs {
+    itinerary = plan.region.itinerary(run.tour) else panic("a plan's tours all have roads")
+    totals.tours += run.times
+    totals.minutes += run.times * itinerary.minutes
+    totals.loaded += itinerary.loaded * run.times
+  }
+
+  totals
 }

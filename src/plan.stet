@@ -39,7 +39,7 @@ spec fn are_trips_for(region: Region, separate: [Tour], hauls: [Haul]) -> Bool {
 }
 
 // A mill and a kind of wood, from one forest, or from any if that's none.
-data Delivery { mill: Name, wood: Name, forest: Name? }
+pub data Delivery { mill: Name, wood: Name, forest: Name? }
 
 spec fn is_part_of(haul: Haul, delivery: Delivery) -> Bool {
   haul.mill == delivery.mill
@@ -47,11 +47,11 @@ spec fn is_part_of(haul: Haul, delivery: Delivery) -> Bool {
     and (delivery.forest is none or delivery.forest == haul.forest)
 }
 
-spec fn received(runs: [Run], delivery: Delivery) -> Int {
+pub spec fn received(runs: [Run], delivery: Delivery) -> Int {
   runs.sum(run => run.times * run.tour.hauls.count(haul => is_part_of(haul, delivery)))
 }
 
-spec fn ordered(orders: [Order], delivery: Delivery) -> Int {
+pub spec fn ordered(orders: [Order], delivery: Delivery) -> Int {
   orders.sum(order => if asks_for(order, delivery) { Int(order.loads) } else { 0 })
 }
 

@@ -61,27 +61,10 @@ fn run_text(region: Region, run: Run) -> Text {
   "  {heading}\n" + indented("    ", unicode.format_table(rows, [:right, :left, :right]))
 }
 
-// Counts what the tours deliver, and not what was ordered, so that a reader can compare the two.
 fn deliveries(plan: Plan) -> Text {
-  var ordered = Map<(Text, Text), Int>(), delivered = Map<(Text, Text), Int>()
-  for order in plan.region.week.orders {
-    ordered.get_or_insert((order.mill, order.wood), 0) += order.loads
-  }
-
-  for run in plan.runs {
-    for haul in run.tour.hauls {
-      delivered.get_or_insert((haul.mill, haul.wood), 0) += run.times
-    }
-  }
-
   var rows: List<List<Text>> = [["Mill", "Wood", "Ordered", "Delivered"]]
-  for (mill, wood) in ordered.keys().sorted() {
-    rows.push([
-      mill,
-      wood,
-      ordered[(mill, wood)].with_commas(),
-      delivered[(mill, wood)].with_commas(),
-    ])
+  for tally in figures.tallies(plan) {
+    rows.push([tally.mill, tally.wood, tally.ordered.with_commas(), tally.delivered.with_commas()])
   }
 
   unicode.format_table(rows, [:left, :left, :right, :right])
@@ -91,20 +74,21 @@ fn comparison_table(comparison: Comparison) -> Text {
   unicode.format_table(
     [
       ["", "Tours", "Hours", "Loaded", "Empty"],
-      totals("Old plan", comparison.old_plan),
-      totals("New plan", comparison.new_plan),
+      totals_row("Old plan", comparison.old_plan),
+      totals_row("New plan", comparison.new_plan),
     ],
     [:left, :right, :right, :right, :right],
   )
 }
 
-fn totals(title: Str, plan: Plan) -> List<Text> {
+fn totals_row(title: Str, plan: Plan) -> List<Text> {
+  totals = figures.totals(plan)
   [
     title,
-    plan.runs.sum(run => run.times).with_commas(),
-    clock.hours(plan.runs.sum(run => itinerary_of(plan.region, run).minutes * run.times)),
-    km(plan.runs.sum(run => itinerary_of(plan.region, run).loaded * run.times)),
-    km(plan.empty()),
+    totals.tours.with_commas(),
+    clock.hours(totals.minutes),
+    km(totals.loaded),
+    km(totals.empty),
   ]
 }
 
