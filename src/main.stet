@@ -42,6 +42,13 @@ fn read_week(file: cli.FileOrDash) -> Week {
 fn output_for(take week: Week, lists_circuits: Bool = false) -> Text {
   proved require has_no_repeats(week)
 
+  // A refusal passes on a message for each order at fault.
+  claim every trips.best_trips(_) failed refusal {
+    fails Failure(failure)
+      and failure.problem == :undeliverable
+      and failure.messages == refusal.faults.map(fault => fault.message())
+  }
+
   {
     region = planner.with_road_times(week)
     if lists_circuits {
@@ -67,6 +74,13 @@ fn old_module_failure(what_happened: Str) -> Failure {
 }
 
 fn run(options: Options) {
+  // Nothing is printed until the whole output is ready, and then exactly that.
+  claim before io.with_stdout(_) { output_for returned _ }
+  claim never uses Stdout except [io.with_stdout]
+  claim if succeeds {
+    any output_for(_, _) returned text { io.printed() == text }
+  }
+
   output = output_for(read_week(options.week), options.circuits)
   io.with_stdout(add => add(output)) catch e {
     fail Failure { problem: :lost_output, messages: ["the output is incomplete: {e}"] }
@@ -74,6 +88,10 @@ fn run(options: Options) {
 }
 
 fn main() -> u8 {
+  claim every run(_) failed failure {
+    result == failure.problem.exit_code and io.print_error.calls.size == failure.messages.size
+  }
+
   options = cli.read<Options>(program) catch e { return cli.report(e) }
   run(options) catch failure {
     for message in failure.messages { io.print_error("{program}: {message}") }

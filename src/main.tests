@@ -43,6 +43,18 @@ test "a week that can't be delivered ends with 1, and prints no plan" with scena
   })
 }
 
+test "each order at fault gets a line, with or without --circuits" with scenarios {
+  with_tool(() => {
+    input = samples.two_valleys_json().replace("600", "301")
+    too_long = "from Spruce Lake to West Pulp: the quickest trip takes 5:02, and the shift is 5:01"
+    expect run_command(each("-", "--circuits -"), input: input) == CommandResult {
+      exit_code: 1,
+      stderr: "loaded-both-ways: can't deliver pulpwood {too_long}\n"
+        + "loaded-both-ways: can't deliver chips {too_long}\n",
+    }
+  })
+}
+
 test "a week with no orders needs no tours" {
   var week = samples.two_valleys()
   week.orders = []

@@ -5,7 +5,7 @@ import ./clock
 import ./figures { Section }
 import ./plan { Plan, Run }
 import ./planner { Comparison }
-import ./tours { Itinerary, Region }
+import ./tours { Itinerary, Leg, Region, Tour, can_be_followed, is_itinerary_of, tour_minutes }
 import ./week { Km, Order, has_no_repeats }
 
 type Percent = Decimal(1)
@@ -49,7 +49,22 @@ fn run_text(region: Region, run: Run) -> Text {
     heading.add(" ({km(figures.empty_if_separate(region, run.tour))} as separate trips)")
   }
 
-  itinerary = itinerary_of(region, run)
+  rows = timetable(region, run.tour)
+  "  {heading}\n" + indented("    ", unicode.format_table(rows, [:right, :left, :right]))
+}
+
+// The driver gets a row for each leg of the tour, in order, and one for the time home.
+fn timetable(region: Region, tour: Tour) -> List<List<Text>> {
+  claim any itinerary: Itinerary {
+    is_itinerary_of(region, tour, itinerary)
+      and can_be_followed(region, tour.yard, itinerary)
+      and itinerary.minutes == tour_minutes(region, tour)
+      and result.size == itinerary.legs.size + 1
+      and (every at, leg in itinerary.legs { shows_leg(result[at], leg) })
+      and result[itinerary.legs.size] == [clock.hours(itinerary.minutes), "home"]
+  }
+
+  itinerary = region.itinerary(tour) else panic("a plan's tours all have roads")
   var rows: List<List<Text>> = itinerary.legs.map(leg => [
     clock.hours(leg.leaves),
     "{leg.from} → {leg.to}",
@@ -58,7 +73,15 @@ fn run_text(region: Region, run: Run) -> Text {
   ])
 
   rows.push([clock.hours(itinerary.minutes), "home"])
-  "  {heading}\n" + indented("    ", unicode.format_table(rows, [:right, :left, :right]))
+  rows
+}
+
+spec fn shows_leg(row: [Text], leg: Leg) -> Bool {
+  [time, places, length, load] = row else return false
+  time == clock.hours(leg.leaves)
+    and places == leg.from + " → " + leg.to
+    and length == km(leg.km)
+    and if leg.wood is some(wood) { load == wood } else { load == "(empty)" }
 }
 
 fn deliveries(plan: Plan) -> Text {
@@ -106,10 +129,6 @@ fn verdict(comparison: Comparison) -> Text {
 fn optimality(shortfall: Km) -> Text {
   if shortfall == 0 { return "No other choice of tours saves more.\n" }
   "Another choice of tours might save up to {km(shortfall)} more.\n"
-}
-
-fn itinerary_of(region: Region, run: Run) -> Itinerary {
-  region.itinerary(run.tour) else panic("a plan's tours all have roads")
 }
 
 fn km(distance: Km) -> Text { "{distance.text().with_commas()} km" }

@@ -161,6 +161,8 @@ fn suitable_trips(region: Region, haul: Haul) -> List<Tour> {
 }
 
 pub fn Fault.message(self) -> Text {
+  claim result.starts_with("can't deliver {@haul.wood} from {@haul.forest} to {@haul.mill}: ")
+
   reason: Text = match @obstacle {
     :no_trailer => "no yard has a trailer for it"
     :no_roads => "no roads join its forest, its mill and a yard with a trailer for it"

@@ -10,3 +10,9 @@ code=0
 "$PROGRAM" missing.json 2> err || code=$?
 test "$code" = 2
 grep -qF 'no such file or folder' err
+
+# A plan that's cut short mustn't pass for a whole one.
+code=0
+"$PROGRAM" "$examples/two-valleys.json" >&- 2> err || code=$?
+test "$code" = 3
+grep -qF 'the output is incomplete' err
