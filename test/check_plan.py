@@ -1,11 +1,12 @@
 """Checks a printed plan against its week: python3 check_plan.py WEEK PLAN
 
-It shares no code with the program or with legacy/haulage.py.
+It reads every line, and shares no code with the program or with legacy/haulage.py.
 """
 import json
 import re
 import sys
 from collections import Counter
+from fractions import Fraction
 from functools import cache
 
 week = json.load(open(sys.argv[1], encoding="utf-8"))
@@ -37,14 +38,18 @@ def route(start, end):
 
 
 @cache
-def separate_trip(wood, forest, mill):
+def trips_for(wood, forest, mill):
+    """Returns the minutes and the empty distance of a trip from each yard that has a trailer."""
     hauling = loading + route(forest, mill)[0] + unloading
-    return min(
-        route(yard, forest)[1] + route(mill, yard)[1]
+    return [
+        (route(yard, forest)[0] + hauling + route(mill, yard)[0], route(yard, forest)[1] + route(mill, yard)[1])
         for yard, trailers in yards.items()
         if any(wood in carries[trailer] for trailer in trailers)
-        and route(yard, forest)[0] + hauling + route(mill, yard)[0] <= week["shift_minutes"]
-    )
+    ]
+
+
+def separate_trip(*haul):
+    return min(empty for minutes, empty in trips_for(*haul) if minutes <= week["shift_minutes"])
 
 
 def tenths(text):
@@ -55,8 +60,20 @@ def clock(minutes):
     return f"{minutes // 60}:{minutes % 60:02}"
 
 
+def distance(length):
+    return f"{length // 10:,}.{length % 10} km"
+
+
+def counted(number, noun):
+    return f"{number:,} {noun}{'' if number == 1 else 's'}"
+
+
+def cells(table):
+    return [re.split("  +", line.strip()) for line in table.splitlines()]
+
+
 def check_tour(yard, trailer, lines):
-    """Returns the tour's hauls and how far it runs empty."""
+    """Returns the tour's hauls, its minutes and how far it runs empty."""
     assert trailer in yards[yard]
     place, minutes, empty, hauls = yard, 0, 0, []
     for line in lines[:-1]:
@@ -73,29 +90,70 @@ def check_tour(yard, trailer, lines):
         place, minutes = end, minutes + driving + (0 if wood == "(empty)" else unloading)
     assert lines[-1].split() == [clock(minutes), "home"]
     assert place == yard and minutes <= week["shift_minutes"]
-    return hauls, empty
+    return hauls, minutes, empty
 
 
-delivered, total_empty = Counter(), 0
-for paragraph in plan.split("\n\n"):
-    heading, *lines = paragraph.splitlines()
-    if found := re.fullmatch(r"From (.+): \S+ tours?", heading):
-        yard = found[1]
-    elif found := re.fullmatch(r"  (\S+) × (.+), (\d) loads?, (\S+) km empty(?: \((\S+) km .*)?", heading):
-        hauls, empty = check_tour(yard, found[2], lines)
-        assert (len(hauls), empty) == (int(found[3]), tenths(found[4])), heading
-        if len(hauls) > 1:
-            assert empty < sum(separate_trip(*haul) for haul in hauls) == tenths(found[5]), heading
+def check_yard(yard, section, delivered):
+    """Returns the yard's tours, minutes, loaded distance and empty distance."""
+    title, *runs = section.split("\n\n")
+    totals = Counter()
+    for run in runs:
+        heading, *lines = run.splitlines()
+        times, trailer = re.match(r"  ([1-9]\d*) × (.+), \d loads?, ", heading).groups()
+        hauls, minutes, empty = check_tour(yard, trailer, lines)
+        expected = f"  {times} × {trailer}, {counted(len(hauls), 'load')}, {distance(empty)} empty"
+        separate = sum(separate_trip(*haul) for haul in hauls)
+        if len(hauls) == 1:
+            assert empty == separate, heading
+        else:
+            assert len(hauls) in (2, 3) and empty < separate, heading
+            expected += f" ({distance(separate)} as separate trips)"
+        assert heading == expected
         for haul in hauls:
-            delivered[haul] += int(found[1])
-        total_empty += empty * int(found[1])
+            delivered[haul] += int(times)
+        totals.update(totals_of(int(times), hauls, minutes, empty))
+    assert title == f"From {yard}: {counted(totals['tours'], 'tour')}"
+    return totals
 
-assert delivered == {(o["wood"], o["forest"], o["mill"]): o["loads"] for o in week["orders"]}
-old_empty, new_empty = map(tenths, re.findall(r"^(?:Old|New) plan .* (\S+) km$", plan, re.M))
-assert total_empty == new_empty <= old_empty
-saved = tenths(re.search(r"saves (\S+) km of empty", plan)[1])
-assert saved == old_empty - new_empty
+
+def totals_of(times, hauls, minutes, empty):
+    loaded = sum(route(forest, mill)[1] for _, forest, mill in hauls)
+    return {"tours": times, "minutes": times * minutes, "loaded": times * loaded, "empty": times * empty}
+
+
+def totals_row(title, totals):
+    lengths = [distance(totals["loaded"]), distance(totals["empty"])]
+    return [title, f"{totals['tours']:,}", clock(totals["minutes"]), *lengths]
+
+
+tours, deliveries, comparison, verdict = plan.rsplit("\n\n", 3)
+ordered = {(o["wood"], o["forest"], o["mill"]): o["loads"] for o in week["orders"]}
+delivered, new = Counter(), Counter()
+for yard, section in zip(yards, re.split(r"\n\n(?=From )", tours), strict=True):
+    new.update(check_yard(yard, section, delivered))
+assert delivered == ordered
+
+by_mill, old = Counter(), Counter()
+for (wood, forest, mill), loads in ordered.items():
+    by_mill[mill, wood] += loads
+    quickest = min(trips_for(wood, forest, mill), key=lambda trip: trip[0])
+    old.update(totals_of(loads, [(wood, forest, mill)], *quickest))
+assert cells(deliveries) == [["Mill", "Wood", "Ordered", "Delivered"]] + [
+    [mill, wood, f"{loads:,}", f"{loads:,}"] for (mill, wood), loads in sorted(by_mill.items())
+]
+assert cells(comparison) == [
+    ["Tours", "Hours", "Loaded", "Empty"],
+    totals_row("Old plan", old),
+    totals_row("New plan", new),
+]
+
+saved = old["empty"] - new["empty"]
+share = round(Fraction(1000 * saved, old["empty"]))
+saving, optimality = verdict.splitlines()
+assert saved > 0
+assert saving == f"The new plan saves {distance(saved)} of empty driving ({share // 10}.{share % 10}%)."
 
 # On these weeks, the plan has to come within 1% of the greatest possible saving.
-if shortfall := re.search(r"might save up to (\S+) km", plan):
-    assert tenths(shortfall[1]) * 100 < saved
+if optimality != "No other choice of tours saves more.":
+    shortfall = re.fullmatch(r"Another choice of tours might save up to (\S+) km more\.", optimality)
+    assert 0 < tenths(shortfall[1]) * 100 < saved
