@@ -1,4 +1,4 @@
-import ./samples { region_of, small_region, two_valleys }
+import ./samples { lopsided_region, region_of, small_region, two_valleys }
 import ./trips
 
 fn circuits_of(region: Region) -> List<Circuit> { list(region, trips.best_trips(region)) }
@@ -47,7 +47,7 @@ fn plain_saving(region: Region, orders: [Size]) -> Int? {
 }
 
 test "the list matches a plain search" (seed: u32) {
-  region = small_region(seed, 4, 3)
+  region = if each(false, true) { lopsided_region(seed, 4, 3) } else { small_region(seed, 4, 3) }
   var expected = List<(List<Size>, Int)>()
   for a in 0..4 {
     for b in a..4 {

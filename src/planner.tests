@@ -78,6 +78,13 @@ test "a small week gets the least empty driving that any tours could give" (seed
   expect comparison.shortfall == 0
 }
 
+test "so does one with road times that only keep the rule on detours" (seed: u32) {
+  region = samples.lopsided_region(seed, 4, 3)
+  comparison = compare(region)
+  expect comparison.new_plan.empty().units == least_empty(region)
+  expect comparison.shortfall == 0
+}
+
 test "where everything is in one place, nothing is combined" {
   var week = samples.two_valleys()
   for edit road in week.roads { road.km = 0 }

@@ -1,7 +1,9 @@
 // Weeks that several modules' tests use.
 import random
 import ./circuits { Circuit }
+import ./old_planner { Route, Routes }
 import ./planner
+import ./road_times { RoadTimes }
 import ./tours { Region }
 import ./week { Haul, Km, Order, Road, Trailer, Week, Yard }
 
@@ -58,7 +60,44 @@ pub fn small_region(seed: Int, order_count: Size, most_loads: Int) -> Region {
     orders,
   })
 
-  longest_trip = orders
+  shorten_shift(edit region, edit rng)
+  region
+}
+
+// The same kind of week, with road times that pass the check but that the stand-in would never
+// give. They differ with the direction, a detour is often shorter, and even staying put may take
+// time.
+pub fn lopsided_region(seed: Int, order_count: Size, most_loads: Int) -> Region {
+  var rng = random.new(seed), minutes = List.filled(7, List.filled(7, 0))
+  for edit row in minutes {
+    for edit cell in row { cell = 1 + rng.below(120) }
+  }
+
+  for via in 0..7 {
+    for from in 0..7 {
+      for to in 0..7 {
+        minutes[from][to] = min(minutes[from][to], minutes[from][via] + minutes[via][to])
+      }
+    }
+  }
+
+  var routes: Routes = Map()
+  for from, row in minutes {
+    edit onward = routes.get_or_insert("P{from}", Map())
+    for to, cell in row {
+      onward["P{to}"] = Route { minutes: cell, km: Km.units(rng.below(30 * cell)) }
+    }
+  }
+
+  week = small_region(seed, order_count, most_loads).week
+  var region = Region { times: RoadTimes.checked(routes, week.sites()), week }
+  shorten_shift(edit region, edit rng)
+  region
+}
+
+fn shorten_shift(edit region: Region, edit rng: random.Rng) {
+  region.week.shift_minutes = 10_080
+  longest_trip = region.week.orders
       .filter_map(
         order => region.itinerary(
           region.best_tour([order.haul()])?.tour else panic("all places are joined")
@@ -67,7 +106,6 @@ pub fn small_region(seed: Int, order_count: Size, most_loads: Int) -> Region {
       .max()
     else 0
   region.week.shift_minutes = longest_trip + rng.below(2 * longest_trip + 1)
-  region
 }
 
 // Makes up circuits and each order's loads, with no map behind them. Savings are often equal.
