@@ -1,16 +1,18 @@
 // The road times that the planner relies on. Nothing is known about the Python that works them out,
 // so only this module can make a RoadTimes, and it checks them first.
 import ./old_planner { Route, Routes }
-import ./week { top_speed }
+import ./week { Km, top_speed }
 
 const most_minutes = 4_294_967_295
 const most_km = 1_000_000_000
+
+pub type RouteLength = Km where 0 <= it <= most_km
 
 // This stands for the minutes where there's no route, and is more than any two routes take.
 const no_route = 2 * most_minutes + 1
 
 pub type RoadTimes { pub readonly routes: Routes }
-  claim has_no_shortcuts(@routes)
+  claim are_well_formed(@routes) and has_no_shortcuts(@routes)
 
 pub type WrongRoadTimes =
   | left_out(Text)
@@ -52,7 +54,9 @@ spec fn are_well_formed(routes: Routes) -> Bool {
   every from: Text {
     every to: Text {
       if is_joined(routes, from, to) {
-        routes.has(to) and 0 <= minutes(routes, from, to) <= most_minutes
+        routes.has(to)
+          and 0 <= minutes(routes, from, to) <= most_minutes
+          and 0 <= distance(routes, from, to) <= 10 * most_km
       }
     }
   }

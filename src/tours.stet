@@ -65,11 +65,11 @@ spec fn has_roads_for(times: RoadTimes, tour: Tour, done: Int) -> Bool {
 }
 
 // Where the truck is once it has delivered `done` loads.
-spec fn place_after(tour: Tour, done: Int) -> Str {
+pub spec fn place_after(tour: Tour, done: Int) -> Str {
   if tour.hauls.get(done - 1) is some(haul) { haul.mill } else { tour.yard }
 }
 
-spec fn minutes_after(region: Region, tour: Tour, done: Int) -> Int {
+pub spec fn minutes_after(region: Region, tour: Tour, done: Int) -> Int {
   haul = tour.hauls.get(done - 1) else return 0
   minutes_after(region, tour, done - 1)
     + minutes(region.times.routes, place_after(tour, done - 1), haul.forest)
@@ -78,7 +78,7 @@ spec fn minutes_after(region: Region, tour: Tour, done: Int) -> Int {
     + region.week.unloading_minutes
 }
 
-spec fn empty_after(times: RoadTimes, tour: Tour, done: Int) -> Int {
+pub spec fn empty_after(times: RoadTimes, tour: Tour, done: Int) -> Int {
   haul = tour.hauls.get(done - 1) else return 0
   empty_after(times, tour, done - 1)
     + distance(times.routes, place_after(tour, done - 1), haul.forest)
