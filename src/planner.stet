@@ -32,5 +32,12 @@ pub fn compare(region: Region) -> Comparison {
   loads = region.week.orders.map(order => Int(order.loads))
   chosen = choice.choose(circuits.list(region, best_trips), loads)
   new_plan = Plan.combining(region, best_trips, chosen.picks)
+
+  // The shortfall is measured from the search's own figure, so the plan has to save just that.
+  separate = Plan.combining(region, best_trips, []).empty()
+  if (separate - new_plan.empty()).units != chosen.saving {
+    panic("the search misjudged its saving")
+  }
+
   Comparison { old_plan, new_plan, shortfall: Km.units(chosen.shortfall) }
 }
