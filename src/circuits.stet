@@ -85,8 +85,6 @@ fn Tables.add_pairs(self, edit circuits: List<Circuit>) -> List<List<Int?>> {
 
   var savings = List.filled(@trips.size, List<Int?>.filled(@trips.size, none))
   for a in 0..@trips.size {
-    invariant has_pairs_before(self, circuits, savings, a, a)
-
     for b in a..@trips.size {
       invariant has_pairs_before(self, circuits, savings, a, b)
 
@@ -132,7 +130,6 @@ fn Tables.add_triples(
 
   saving_ab = pair_savings[a][b] else return
   for c in b..@trips.size {
-    invariant keeps_all(old circuits, circuits)
     invariant every done in b..c { has_triple(self, circuits, a, b, done) }
 
     saving_ac = pair_savings[a][c] else continue
@@ -222,16 +219,10 @@ fn Tables.best_sequence<n>(self, sequences: [[Size; n]], to_beat: Int) -> ([Size
   }
 
   var best: ([Size; n], Int)? = none, least = to_beat
-  for at, sequence in sequences {
+  for sequence in sequences {
     invariant match best {
       some((found, empty)) => sequences.has(found) and empty == least and least < to_beat
       none => least == to_beat
-    }
-
-    invariant every tried in sequences[..at] {
-      every tour: Tour {
-        if is_tour_of(@region, tour, tried) { least <= empty_distance(@region.times, tour) }
-      }
     }
 
     least = @least_empty(sequence, least) else continue
@@ -278,7 +269,6 @@ fn Tables.least_empty(self, sequence: [Size], to_beat: Int) -> Int? {
 
   var least = to_beat
   for at, truck in @trucks {
-    invariant least <= to_beat
     invariant every tour: Tour {
       every tried in @trucks[..at] {
         if drives(@region, tried, sequence, minutes, empty_distance(@region.times, tour) - empty) {

@@ -94,16 +94,6 @@ fn find_shortcut(routes: Routes) -> (Text, Text, Text)? {
     return (places[from], places[via], places[to])
   }
 
-  prove every from: Text {
-    every via: Text {
-      every to: Text { not is_shortcut(routes, from, via, to) }
-    }
-  } by {
-    if places.find(from) is some(a) and places.find(via) is some(b) and places.find(to) is some(c) {
-      prove grid[a][c] <= grid[a][b] + grid[b][c]
-    }
-  }
-
   none
 }
 

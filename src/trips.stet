@@ -85,8 +85,6 @@ pub fn best_trips(region: Region) -> List<MeasuredTour> {
       == region.week.orders[..at]
         .filter(other => not is_deliverable(region, other))
         .map(other => other.haul())
-    invariant faults.is_empty()
-      == every other in region.week.orders[..at] { is_deliverable(region, other) }
     invariant if faults.is_empty() {
       trips.size == at and every done, trip in trips {
         is_best_trip(region, trip, region.week.orders[done].haul())
@@ -126,12 +124,6 @@ fn obstacle(region: Region, haul: Haul) -> Obstacle {
 
   var quickest: Int? = none
   for at, trip in suitable {
-    invariant if quickest is some(least) {
-      any tried in suitable[..at] {
-        has_roads(region.times, tried) and tour_minutes(region, tried) == least
-      }
-    }
-
     invariant every tried in suitable[..at] {
       if has_roads(region.times, tried) {
         quickest is some(least) and least <= tour_minutes(region, tried)

@@ -102,8 +102,6 @@ fn repeats<T: Copy, K: Key + Copy>(items: [T], key: fn(T) -> K) -> List<T> {
       seen.has(other) == items[..at].any(earlier => key(earlier) == other)
     }
 
-    invariant repeated.is_empty() == items[..at].all_distinct(key)
-
     if not seen.add(key(item)) { repeated.push(item) }
   }
 

@@ -92,11 +92,6 @@ proof fn finish_tour(tables: Tables, tour: Tour, sequence: [Size], minutes: Int,
   } by {
     if sequence.find(order) is some(at) { tours.drivable_alone(region, tour, at) }
   }
-
-  if tables.trucks.first_where(truck => is_truck(region, truck, tour.yard, tour.trailer))
-      is some(truck) {
-    prove drives(region, truck, sequence, minutes, empty_distance(region.times, tour) - empty)
-  }
 }
 
 // The tour takes these loads in some sequence, and the orders have that many.
@@ -224,18 +219,15 @@ proof fn takes_fewer(region: Region, tour: Tour, loads: [Size], dropped: Int, fe
     and fewer == loads.without(dropped)
   claim not has_no_tour(region, fewer)
 
-  prove has_loads(region, fewer)
   prove every sequence: List<Size> {
     if is_permutation(sequence, loads) and is_tour_of(region, tour, sequence) {
       not has_no_tour(region, fewer)
     }
   } by {
-    prove sequence.has(loads[dropped])
     if sequence.find(loads[dropped]) is some(at) {
       shorter = Tour { ..tour, hauls: tour.hauls.without(at) }
       tours.drivable_without(region, tour, at, shorter)
       prove is_permutation(sequence.without(at), fewer)
-      prove is_tour_of(region, shorter, sequence.without(at))
       prove takes(region, shorter, fewer)
     }
   }
@@ -284,6 +276,4 @@ proof fn reordered(
   claim is_matched(circuits, loads, saving_of(tables.region, tables.trips, loads, tour))
 
   prove takes(tables.region, tour, sorted)
-  prove saving_of(tables.region, tables.trips, loads, tour)
-    == saving_of(tables.region, tables.trips, sorted, tour)
 }

@@ -28,8 +28,6 @@ pub proof fn drivable_alone(region: Region, tour: Tour, kept: Int) {
     shorter = Tour { ..tour, hauls: tour.hauls.without(dropped) }
     drivable_without(region, tour, dropped, shorter)
     drivable_alone(region, shorter, max(kept - 1, 0))
-  } else {
-    prove tour.hauls == [tour.hauls[kept]]
   }
 }
 
@@ -56,7 +54,6 @@ proof fn no_later(region: Region, tour: Tour, dropped: Int, shorter: Tour, done:
   decreases done
 
   if done == dropped + 1 {
-    same_start(region, tour, dropped, shorter, dropped)
     skip_haul(region, place_after(tour, dropped), tour.hauls[dropped], tour.hauls[done].forest)
   } else {
     no_later(region, tour, dropped, shorter, done - 1)
@@ -73,6 +70,7 @@ proof fn skip_haul(region: Region, from: Str, haul: Haul, to: Str) {
       + minutes(region.times.routes, haul.forest, haul.mill)
       + minutes(region.times.routes, haul.mill, to)
 
+  // Cut out the forest, and then the mill.
   prove not road_times.is_shortcut(region.times.routes, from, haul.forest, haul.mill)
   prove not road_times.is_shortcut(region.times.routes, from, haul.mill, to)
 }
