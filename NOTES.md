@@ -3,6 +3,9 @@
 ## Open questions
 - **Where is the company's old Python module?** It wasn't supplied, so legacy/haulage.py stands in
   for it, written from the spec's one sentence. The real one should take its place.
+- **Do the real module's road times keep rule 7?** Taken as yes. One that rounds to the nearest
+  minute, or takes the shortest route and not the quickest, may break it, and its weeks would then
+  be refused. The times aren't repaired, since that would send trucks by routes that it didn't choose.
 - **Does an order name its forest?** Taken as yes: a haul is a forest, a mill and a kind of wood,
   and the command only combines hauls. It never supplies a mill from another forest, so both plans
   drive the same distance loaded.
@@ -18,8 +21,11 @@
 3. Every tour ends at the yard where it began, within the shift, counting loading and unloading.
 4. Two or three loads share a tour only if that means less empty driving than separate trips would.
 5. The new plan never drives farther empty than the old one.
-6. A week that can't be delivered in full is refused, with the orders at fault. No part of a plan
-   is printed.
+6. A week that can't be delivered in full is refused, with all the orders at fault and no others.
+   No part of a plan is printed.
+7. No plan or refusal rests on road times in which a detour is quicker than the direct route. Such
+   times are a failure of the Python module.
+8. What's printed is the plan: each tour once, with legs that a driver can follow, and true totals.
 
 ## Other rules
 - The plan aims at the least empty distance, and not at the fewest hours or tours.
@@ -34,4 +40,6 @@
   listed first.
 - An order for no loads is ignored. Two orders with the same mill, wood and forest are refused, as
   are a repeated yard or trailer and an unknown field. Names have to match exactly.
+- One route that's out of range fails the whole week, even if no tour would have used it.
+- If Python dies, or its answer isn't of the right type, a trace comes before the one-line message.
 - The same file always gets the same plan.

@@ -31,10 +31,11 @@ truck leaves, counted from the start of its shift.
     No other choice of tours saves more.
 
 If the search stops before it's sure of the best plan, the last line says how much more another
-might save. On made-up weeks, 500 orders take about 2 seconds, and 1,000 take about 80 and 400 MB.
+might save. On made-up weeks, 500 orders take 2 or 3 seconds, and 1,000 take up to 3 minutes and
+400 MB.
 
 It exits with 1 if an order can't be delivered, 2 for bad input, 3 if the output was lost and 4 if
-the Python module failed.
+the Python module failed, crashed or gave an answer that was refused.
 
 ## The week
 A week is a JSON file, or `-` for standard input. Every field is required.
@@ -51,21 +52,57 @@ A week is a JSON file, or `-` for standard input. Every field is required.
 Roads go both ways, and may end at junctions. Each yard, forest and mill has to be the end of one.
 
 ## What's proved
-These hold for every plan, given the week as it was read and the road times that Python returned.
+These hold for every week, given what the JSON library read and the road times that Python returned.
+
+**The week.** It's planned as written, less any orders for no loads, and no trailer, yard or order
+is in it twice.
+
+**The plan**
 - Every mill receives exactly its ordered loads of each kind of wood, from the forests ordered.
 - Every tour has a trailer from its own yard that carries all of its loads, and is back at that yard
   within the shift.
 - A tour of two or three loads runs empty less than any separate trips for them, from any yards.
 - The new plan never drives farther empty than the old one.
-- A week is only refused as undeliverable if no yard can make a separate trip for one of its orders.
+- No useful circuit is missed. If a tour of two or three loads would save empty driving, the plan is
+  chosen from a list in which those loads, or two of them, are down to save at least as much.
 
-The search for circuits and the old plan aren't proved, so **their answers are checked on every
-run**, and the proofs rest on those checks. If a chosen circuit can't be driven, saves nothing or
-carries too much, or if an old trip can't be driven, the program stops and prints no plan.
+**What's printed**
+- A tour's timetable has a row for each leg, in order, with the right places, time, distance and
+  wood, and then the time home. Each leg starts where the last one ended, and leaves time to drive,
+  load and unload.
+- Each tour is listed once, under its own yard. These figures are right: each yard's number of
+  tours, a tour's empty distance and that of its separate trips, each mill's ordered and delivered
+  loads, and both plans' tours, hours and distances.
+- No part of a plan is printed until all of it is ready.
+
+The proofs stop at those rows and figures. Writing a distance as text, and putting each row and
+figure in its place on the page, are only tested.
+
+**A refusal**
+- A week is refused as undeliverable exactly when it has an order that no tour could deliver, from
+  any yard and with any number of other loads.
+- There's a message for each such order and for no other, and its reason is true. Wording the
+  reason and writing the messages out are only tested.
+
+## What's checked on every run
+The proofs rest on these checks. If one fails, the program stops and prints no plan.
+- **Python's road times** (exit code 4). No detour is quicker than the direct route, or joins two
+  sites that have no direct route. Every site has a route to itself. A route takes from 0 to
+  4,294,967,295 minutes, is from 0 to 1,000,000,000 km long, and is no faster than 200 km/h. It's
+  proved that the check misses no quicker detour, and reports none that isn't there.
+- **Python's old plan** (exit code 4). Each of its trips can be driven.
+- **The search's choice** (a panic, as it would be a bug). Each chosen circuit can be driven and
+  saves something, together they carry no more than was ordered, and the plan saves just what the
+  search reckoned.
 
 ## What's only tested
-- The road times, against two other algorithms.
-- That no useful circuit is missed, that the choice is the best, and the last line's figure. Small
-  weeks are compared with an exhaustive search.
-- Reading the week and printing the plan. A separate checker goes through every printed tour of
-  weeks with up to 500 orders.
+- That the road times are those of the quickest routes, against two other algorithms. Times that are
+  wrong but consistent would pass the check above.
+- That the choice is the best, the last line's figure, and that each circuit of `--circuits` can be
+  driven and saves what it says. Small weeks are compared with an exhaustive search, also on road
+  times that differ with the direction.
+- Refusing a mistaken week, and that a good one isn't refused as bad input or a failure of Python.
+- The layout, and the saving and its percentage. A separate checker goes through every printed line
+  of weeks with up to 500 orders.
+- The exit codes, including 4 for a module that can't be imported, raises an error, dies or returns
+  nonsense.
