@@ -5,7 +5,7 @@
   for it, written from the spec's one sentence. The real one should take its place.
 - **Do the real module's road times keep rule 7?** Taken as yes. One that rounds to the nearest
   minute, or takes the shortest route and not the quickest, may break it, and its weeks would then
-  be refused. The times aren't repaired, since that would send trucks by routes that it didn't choose.
+  be refused. The times aren't repaired, as that would send trucks by routes it didn't choose.
 - **Does an order name its forest?** Taken as yes: a haul is a forest, a mill and a kind of wood,
   and the command only combines hauls. It never supplies a mill from another forest, so both plans
   drive the same distance loaded.

@@ -54,7 +54,7 @@ Roads go both ways, and may end at junctions. Each yard, forest and mill has to 
 ## What's proved
 These hold for every week, given what the JSON library read and the road times that Python returned.
 
-**The week.** It's planned as written, less any orders for no loads, and no trailer, yard or order
+**The week.** It's read as written, less any orders for no loads, and no trailer, yard or order
 is in it twice.
 
 **The plan**
@@ -63,8 +63,9 @@ is in it twice.
   within the shift.
 - A tour of two or three loads runs empty less than any separate trips for them, from any yards.
 - The new plan never drives farther empty than the old one.
-- No useful circuit is missed. If a tour of two or three loads would save empty driving, the plan is
-  chosen from a list in which those loads, or two of them, are down to save at least as much.
+- No useful circuit is missed. If a tour of two or three loads would save empty driving, the list of
+  circuits has those loads, or two of them, down as saving at least as much. Choosing from that list
+  isn't proved.
 
 **What's printed**
 - A tour's timetable has a row for each leg, in order, with the right places, time, distance and
