@@ -101,6 +101,29 @@ test "a detour that's quicker than a road time is a failure of the module, and n
   }
 }
 
+// The week has a road to Pine Ridge, and the module's answer is the one for a week that hasn't.
+test "a route that's left out is a failure of the module, and not of an order" {
+  var without_road = samples.two_valleys()
+  without_road.roads[1].from = "Nowhere"
+  OldPlanner.road_times.answer_next(samples.region_of(without_road).times.routes)
+  expect output_for(samples.two_valleys(), each(false, true)) fails Failure {
+    problem: :old_module,
+    messages: ["the Python module gave no route from Westby to Pine Ridge, though roads join them"],
+  }
+}
+
+test "no truck is sent where no road goes" {
+  var without_road = samples.two_valleys()
+  without_road.roads[1].from = "Nowhere"
+  OldPlanner.road_times.answer_next(samples.region_of(samples.two_valleys()).times.routes)
+  expect output_for(without_road, each(false, true)) fails Failure {
+    problem: :old_module,
+    messages: [
+      "the Python module gave a route from Westby to Pine Ridge, though no roads join them",
+    ],
+  }
+}
+
 test "--circuits lists the circuits in place of the plan" with scenarios {
   with_tool(() => {
     expect run_command("--circuits week.json") == CommandResult {
