@@ -1,18 +1,28 @@
 // Plans a week twice: as the old module would, and with combined tours.
 import ./choice
 import ./circuits
+import ./network { is_reachable }
 import ./old_planner
 import ./plan { Plan, total_empty }
-import ./road_times { RoadTimes }
+import ./road_times { RoadTimes, is_joined }
 import ./tours { Region }
 import ./trips
-import ./week { Km, Week }
+import ./week { Km, Week, is_site }
 
 // The best possible plan saves at most `shortfall` more than the new one.
 pub data Comparison { old_plan: Plan, new_plan: Plan, shortfall: Km }
 
 pub fn with_road_times(take week: Week) -> Region {
   claim if succeeds { identical(result.week, old week) }
+
+  // No order is blamed for a route that was left out, and no truck is sent where no road goes.
+  claim every from: Text {
+    every to: Text {
+      if succeeds and is_site(result.week, from) and is_site(result.week, to) {
+        is_joined(result.times.routes, from, to) == is_reachable(result.week.roads, from, to)
+      }
+    }
+  }
 
   Region { times: RoadTimes.checked(old_planner.road_times(week), week.sites()), week }
 }

@@ -64,6 +64,11 @@ pub fn Week.read(source: [u8]) -> Week {
   week
 }
 
+pub spec fn is_site(week: Week, place: Str) -> Bool {
+  (any yard in week.yards { yard.name == place })
+    or any order in week.orders { order.forest == place or order.mill == place }
+}
+
 // Returns each yard, forest and mill once.
 pub fn Week.sites(self) -> List<Text> {
   var sites = Set<Text>()
