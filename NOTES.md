@@ -23,8 +23,8 @@
 5. The new plan never drives farther empty than the old one.
 6. A week that can't be delivered in full is refused, with all the orders at fault and no others.
    No part of a plan is printed.
-7. No plan or refusal rests on road times in which a detour is quicker than the direct route. Such
-   times are a failure of the Python module.
+7. No plan or refusal rests on road times in which a detour is quicker than the direct route, or
+   that join other sites than the week's roads do. Such times are a failure of the Python module.
 8. What's printed is the plan: each tour once, with legs that a driver can follow, and true totals.
 
 ## Other rules

@@ -91,6 +91,8 @@ The proofs rest on these checks. If one fails, the program stops and prints no p
   sites that have no direct route. Every site has a route to itself. A route takes from 0 to
   4,294,967,295 minutes, is from 0 to 1,000,000,000 km long, and is no faster than 200 km/h. It's
   proved that the check misses no quicker detour, and reports none that isn't there.
+- **Python's map** (exit code 4). Two sites have a route if the week's roads join them, and not
+  otherwise. It's proved that the check passes exactly when that's so.
 - **Python's old plan** (exit code 4). Each of its trips can be driven.
 - **The search's choice** (a panic, as it would be a bug). Each chosen circuit can be driven and
   saves something, together they carry no more than was ordered, and the plan saves just what the

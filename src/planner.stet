@@ -24,7 +24,10 @@ pub fn with_road_times(take week: Week) -> Region {
     }
   }
 
-  Region { times: RoadTimes.checked(old_planner.road_times(week), week.sites()), week }
+  sites = week.sites()
+  times = RoadTimes.checked(old_planner.road_times(week), sites)
+  times.check_against(week.roads, sites)
+  Region { times, week }
 }
 
 pub fn compare(region: Region) -> Comparison {

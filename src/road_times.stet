@@ -1,7 +1,8 @@
 // The road times that the planner relies on. Nothing is known about the Python that works them out,
 // so only this module can make a RoadTimes, and it checks them first.
+import ./network { Network, is_reachable }
 import ./old_planner { Route, Routes }
-import ./week { Km, top_speed }
+import ./week { Km, Road, top_speed }
 
 const most_minutes = 4_294_967_295
 const most_km = 1_000_000_000
@@ -18,6 +19,8 @@ pub type WrongRoadTimes =
   | left_out(Text)
   | out_of_range(from: Text, to: Text, Route)
   | shortcut(from: Text, via: Text, to: Text)
+  | missing_route(from: Text, to: Text)
+  | made_up_route(from: Text, to: Text)
 
 pub spec fn is_joined(routes: Routes, from: Str, to: Str) -> Bool {
   routes.has(from) and routes[from].has(to)
@@ -138,6 +141,25 @@ fn minutes_between(routes: Routes, places: [Text]) -> List<List<Int>> {
   places.map(from => places.map(to => find(routes, from, to)?.minutes else no_route))
 }
 
+// Times that agree with each other may still be those of some other map.
+pub fn RoadTimes.check_against(self, roads: [Road], sites: [Text]) {
+  claim succeeds == every from in sites {
+    every to in sites {
+      is_joined(@routes, from, to) == is_reachable(roads, from, to)
+    }
+  }
+
+  map = Network.new(roads)
+  for from in sites {
+    reachable = map.reachable_from(from)
+    for to in sites {
+      has_route = @route(from, to) is not none
+      if reachable.has(to) and not has_route { fail WrongRoadTimes.missing_route(from, to) }
+      if has_route and not reachable.has(to) { fail WrongRoadTimes.made_up_route(from, to) }
+    }
+  }
+}
+
 pub fn RoadTimes.route(self, from: Str, to: Str) -> Route? { find(@routes, from, to) }
 
 fn find(routes: Routes, from: Str, to: Str) -> Route? {
@@ -161,5 +183,7 @@ pub fn WrongRoadTimes.description(self) -> Text {
         + "{route.km.text().with_commas()} km in {route.minutes.with_noun("minute", "minutes")}"
     }
     :shortcut(from, via, to) => "missed a quicker route from {from} to {to}, by way of {via}"
+    :missing_route(from, to) => "gave no route from {from} to {to}, though roads join them"
+    :made_up_route(from, to) => "gave a route from {from} to {to}, though no roads join them"
   }
 }

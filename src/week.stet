@@ -71,14 +71,11 @@ pub spec fn is_site(week: Week, place: Str) -> Bool {
 
 // Returns each yard, forest and mill once.
 pub fn Week.sites(self) -> List<Text> {
-  var sites = Set<Text>()
-  for yard in @yards { sites.add(yard.name) }
-  for order in @orders {
-    sites.add(order.forest)
-    sites.add(order.mill)
-  }
+  claim every place: Text { result.has(place) == is_site(self, place) }
 
-  sites.keys()
+  yards: List<Text> = @yards.map(yard => yard.name)
+  stops: List<Text> = @orders.flat_map(order => [order.forest, order.mill])
+  Set.of(yards + stops).keys()
 }
 
 pub fn Order.haul(self) -> Haul { Haul { wood: @wood, forest: @forest, mill: @mill } }

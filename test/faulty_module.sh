@@ -28,6 +28,8 @@ check 'def road_times(*_): import os; os._exit(0)' "$crashed"
 check 'def road_times(*_): return {"Westby": {"Easton": (1.5, 2)}}' "$crashed"
 check 'def road_times(*_): return {"Westby": {"Easton": (10 ** 30, 2)}}' "$crashed"
 check 'def road_times(*_): return {}' 'gave no route from Westby to itself'
+check 'def _quickest_routes(_, start): return {start: (0, 0)}' \
+  'gave no route from Westby to Easton, though roads join them'
 check 'def out_and_back(*_): import sys; sys.exit()' "$crashed"
 check 'def out_and_back(*_): return [("", "", [])] * 3' "$crashed"
 check 'def out_and_back(*_): return [("Westby", "bunk", [])] * 3' "made a plan that can't be driven"
