@@ -30,6 +30,8 @@ check 'def road_times(*_): return {"Westby": {"Easton": (10 ** 30, 2)}}' "$crash
 check 'def road_times(*_): return {}' 'gave no route from Westby to itself'
 check 'def _quickest_routes(_, start): return {start: (0, 0)}' \
   'gave no route from Westby to Easton, though roads join them'
+check 'def _quickest_routes(_, start): return {start: (0, 110.3)}' \
+  "gave a route from Westby to Westby that's out of range: 110.3 km in 0 minutes"
 check 'def out_and_back(*_): import sys; sys.exit()' "$crashed"
 check 'def out_and_back(*_): return [("", "", [])] * 3' "$crashed"
 check 'def out_and_back(*_): return [("Westby", "bunk", [])] * 3' "made a plan that can't be driven"
