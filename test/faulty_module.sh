@@ -1,6 +1,6 @@
 #!/bin/sh
-# Breaks the Python module in a copy of the built program, $PROGRAM. Each fault has to end with 4, a
-# message and no plan.
+# Changes the Python module in a copy of the built program, $PROGRAM. Each fault has to end with 4, a
+# message and no plan, and a change that's no fault has to leave the plan as it was.
 set -eu
 here=$(dirname "$0")
 
@@ -35,3 +35,23 @@ check 'def _quickest_routes(_, start): return {start: (0, 110.3)}' \
 check 'def out_and_back(*_): import sys; sys.exit()' "$crashed"
 check 'def out_and_back(*_): return [("", "", [])] * 3' "$crashed"
 check 'def out_and_back(*_): return [("Westby", "bunk", [])] * 3' "made a plan that can't be driven"
+
+# A distance that can't be held is named as the module gave it.
+for km in NaN Infinity -Infinity 1E+18 -1E+30; do
+  check "def _quickest_routes(_, start): return {start: (0, '$km')}" \
+    "failed: ValueError: $km km isn't a distance"
+done
+
+# It makes no difference what kind of number a distance is, or that floats don't add up exactly.
+for seed in 1 2 3; do
+  python3 "$here/make_week.py" $seed 20 9 > week.json
+  "$PROGRAM" week.json > plan
+  for km in 'float(km)' 'float(km) + 1e-9' 'float(km) - 1e-9'; do
+    cat "$here/../legacy/haulage.py" - > "$module" <<END
+_exact = _quickest_routes
+def _quickest_routes(*given):
+    return {end: (minutes, $km) for end, (minutes, km) in _exact(*given).items()}
+END
+    "./$name" week.json | cmp - plan
+  done
+done
