@@ -31,6 +31,8 @@
 - The plan aims at the least empty distance, and not at the fewest hours or tours.
 - Trucks take the quickest route, and the shorter of two that are equally quick. They're as fast
   loaded as empty. Each road is rounded up to a second, and each drive between stops to a minute.
+- Python may give a distance as a float, and it's read to the nearest 0.1 km. Its minutes have to be
+  integers.
 - A tour may take exactly the whole shift. It keeps one trailer, and carries one load at a time.
 - A tour may take two or three loads of the same order.
 - Three loads make a circuit only if that beats every way of splitting them up. `--circuits` lists

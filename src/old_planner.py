@@ -13,7 +13,7 @@ def road_times(roads, sites):
 
     times = haulage.road_times([(road.from_, road.to, road.km, road.kmh) for road in roads], sites)
     return {
-        start: {end: Route(minutes, Decimal(km)) for end, (minutes, km) in routes.items()}
+        start: {end: Route(minutes, _distance(km)) for end, (minutes, km) in routes.items()}
         for start, routes in times.items()
     }
 
@@ -25,3 +25,14 @@ def out_and_back(week, times):
     trucks = [(yard.name, trailer, woods[trailer]) for yard in week.yards for trailer in yard.trailers]
     hauls = [(order.wood, order.forest, order.mill) for order in week.orders]
     return [Truck(yard, trailer) for yard, trailer, _ in haulage.out_and_back(hauls, trucks, times)]
+
+
+def _distance(km):
+    """Returns a number that fits a Km. Any other would reach Stet as the least Km, with no error.
+
+    Every road is a whole number of tenths, so rounding takes off no more than a float's error.
+    """
+    exact = Decimal(km)
+    if not exact.is_finite() or abs(exact) >= 10**17:
+        raise ValueError(f"{km} km isn't a distance")
+    return round(exact, 1)
