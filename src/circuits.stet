@@ -8,6 +8,7 @@ import ./road_times { RouteLength, distance, is_joined }
 import ./tours {
   MeasuredTour, Region, Tour, empty_after, empty_distance, is_drivable, minutes_after,
 }
+import ./trips { are_best_trips }
 import ./week { Name }
 
 // One load from each of these orders in turn, which runs `saving` less empty than separate trips.
@@ -34,10 +35,11 @@ spec fn saving_of(region: Region, trips: [MeasuredTour], loads: [Size], tour: To
   loads.sum(order => trips.get(order)?.empty.units else 0) - empty_distance(region.times, tour)
 }
 
-// There's nothing to save, or a circuit of some or all of these loads saves at least as much.
+// There's nothing to save, or a circuit of two or more of these loads saves at least as much.
 spec fn is_matched(circuits: [Circuit], loads: [Size], saving: Int) -> Bool {
-  saving <= 0
-    or any circuit in circuits { is_among(circuit.orders, loads) and circuit.saving >= saving }
+  saving <= 0 or any circuit in circuits {
+    circuit.orders.size >= 2 and is_among(circuit.orders, loads) and circuit.saving >= saving
+  }
 }
 
 spec fn is_among(some_loads: [Size], loads: [Size]) -> Bool {
@@ -48,7 +50,7 @@ spec fn is_among(some_loads: [Size], loads: [Size]) -> Bool {
 // So a third load isn't added to a pair if it's as well off on a trip of its own. An order may be
 // in a circuit more than once, and a circuit's loads are in their best sequence.
 pub fn list(region: Region, best_trips: [MeasuredTour]) -> List<Circuit> {
-  proved require best_trips.size == region.week.orders.size
+  proved require are_best_trips(region, best_trips)
 
   // No useful circuit is missed.
   claim every loads: List<Size> {
