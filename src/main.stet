@@ -9,7 +9,7 @@ import ./plan
 import ./planner
 import ./report
 import ./road_times
-import ./trips
+import ./trips { has_undeliverable_order }
 import ./week { Week, has_no_repeats }
 
 const program = "loaded-both-ways"
@@ -41,6 +41,20 @@ fn read_week(file: cli.FileOrDash) -> Week {
 
 fn output_for(take week: Week, lists_circuits: Bool = false) -> Text {
   proved require has_no_repeats(week)
+
+  // It's this week that's planned, and the text is the report on that plan.
+  claim before planner.with_road_times(planned) { identical(planned, old week) }
+  claim if succeeds and not lists_circuits {
+    any planner.compare(region) returned comparison {
+      identical(region.week, old week) and any report.plan_text(reported) returned text {
+        identical(reported, comparison) and result == text
+      }
+    }
+  }
+
+  // The orders get the blame exactly when one of them can't be delivered.
+  claim (fails Failure(failure) and failure.problem == :undeliverable)
+    == any planner.with_road_times(_) returned region { has_undeliverable_order(region) }
 
   // A refusal passes on a message for each order at fault.
   claim every trips.best_trips(_) failed refusal {
@@ -74,6 +88,12 @@ fn old_module_failure(what_happened: Str) -> Failure {
 }
 
 fn run(options: Options) {
+  claim before output_for(week, lists_circuits) {
+    last Week.read returned as_read
+      and identical(week, as_read)
+      and lists_circuits == options.circuits
+  }
+
   // Nothing is printed until the whole output is ready, and then exactly that.
   claim before io.with_stdout(_) { output_for returned _ }
   claim never uses Stdout except [io.with_stdout]

@@ -6,7 +6,7 @@ import ./old_planner
 import ./plan { Plan, total_empty }
 import ./road_times { RoadTimes, is_joined }
 import ./tours { Region }
-import ./trips
+import ./trips { has_undeliverable_order }
 import ./week { Km, Week, is_site }
 
 // The best possible plan saves at most `shortfall` more than the new one.
@@ -31,6 +31,7 @@ pub fn with_road_times(take week: Week) -> Region {
 }
 
 pub fn compare(region: Region) -> Comparison {
+  claim (fails trips.Undeliverable(_)) == has_undeliverable_order(region)
   claim if succeeds {
     identical(result.old_plan.region, region) and identical(result.new_plan.region, region)
   }

@@ -18,6 +18,10 @@ pub spec fn is_deliverable(region: Region, order: Order) -> Bool {
   any tour: Tour { is_drivable(region, tour) and tour.hauls.has(order.haul()) }
 }
 
+pub spec fn has_undeliverable_order(region: Region) -> Bool {
+  any order in region.week.orders { not is_deliverable(region, order) }
+}
+
 // What a refusal says of an order is true.
 spec fn is_true_of(region: Region, obstacle: Obstacle, haul: Haul) -> Bool {
   match obstacle {
@@ -65,7 +69,7 @@ pub spec fn are_best_trips(region: Region, trips: [MeasuredTour]) -> Bool {
 // Returns a trip for each order. If an order has none, combining can't help it.
 pub fn best_trips(region: Region) -> List<MeasuredTour> {
   claim if succeeds { are_best_trips(region, result) }
-  claim fails == any order in region.week.orders { not is_deliverable(region, order) }
+  claim fails == has_undeliverable_order(region)
 
   // A refusal names all the orders at fault, once each, and no others.
   claim if fails Undeliverable(refusal) {
