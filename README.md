@@ -62,7 +62,8 @@ is in it twice.
 - Every tour has a trailer from its own yard that carries all of its loads, and is back at that yard
   within the shift.
 - A tour of two or three loads runs empty less than any separate trips for them, from any yards.
-- The new plan never drives farther empty than the old one.
+- The old plan sends each order's loads one at a time on the truck that Python chose, and the new
+  plan never drives farther empty than that.
 - No useful circuit is missed. If a tour of two or three loads would save empty driving, the list of
   circuits has those loads, or two of them, down as saving at least as much. Choosing from that list
   isn't proved.

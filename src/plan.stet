@@ -73,12 +73,28 @@ spec fn are_same_hauls(left: [Order], orders: [Order]) -> Bool {
   left.size == orders.size and every at, order in left { order.haul() == orders[at].haul() }
 }
 
+// All of each order's loads go one at a time on that order's truck.
+pub spec fn is_out_and_back(plan: Plan, trucks: [Truck]) -> Bool {
+  orders = plan.region.week.orders
+  trucks.size == orders.size and every at, order in orders {
+    order.loads == 0 or any run in plan.runs {
+      run.times == order.loads
+        and run.tour.hauls == [order.haul()]
+        and run.tour.yard == trucks[at].yard
+        and run.tour.trailer == trucks[at].trailer
+    }
+  }
+}
+
 pub data WrongOldPlan {}
 
 // Sends each order's loads out and back on the truck that the old module gave it.
 pub fn Plan.out_and_back(region: Region, trucks: [Truck]) -> Plan {
   from region
-  claim if succeeds { identical(result.region, region) }
+  claim if succeeds {
+    identical(result.region, region) and is_out_and_back(result, trucks)
+  }
+
   claim every best: List<MeasuredTour> {
     if succeeds and are_best_trips(region, best) {
       total_empty(result.runs) >= empty_if_separate(best, region.week.orders)
@@ -187,6 +203,10 @@ fn separate_runs(region: Region, trips: [MeasuredTour], orders: [Order]) -> List
   claim every run in result { is_sound(region, run) and run.tour.hauls.size == 1 }
   claim every delivery: Delivery { received(result, delivery) == ordered(orders, delivery) }
   claim total_empty(result) == empty_if_separate(trips, orders)
+  claim every at, order in orders {
+    order.loads == 0
+      or any run in result { run.tour == trips[at].tour and run.times == order.loads }
+  }
 
   var runs = List<Run>()
   for at, order in orders {

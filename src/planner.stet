@@ -3,7 +3,7 @@ import ./choice
 import ./circuits
 import ./network { is_reachable }
 import ./old_planner
-import ./plan { Plan, total_empty }
+import ./plan { Plan, is_out_and_back, total_empty }
 import ./road_times { RoadTimes, is_joined }
 import ./tours { Region }
 import ./trips { has_undeliverable_order }
@@ -34,6 +34,11 @@ pub fn compare(region: Region) -> Comparison {
   claim (fails trips.Undeliverable(_)) == has_undeliverable_order(region)
   claim if succeeds {
     identical(result.old_plan.region, region) and identical(result.new_plan.region, region)
+  }
+
+  // The plan to beat is the one that the old module made.
+  claim if succeeds {
+    any old_planner.out_and_back(_, _) returned trucks { is_out_and_back(result.old_plan, trucks) }
   }
 
   // Nobody is worse off for switching: the new plan never drives farther empty than the old.
