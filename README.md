@@ -35,7 +35,8 @@ might save. On made-up weeks, 500 orders take 2 or 3 seconds, and 1,000 take up 
 400 MB.
 
 It exits with 1 if an order can't be delivered, 2 for bad input, 3 if the output was lost and 4 if
-the Python module failed, crashed or gave an answer that was refused.
+the Python module failed, crashed or gave an answer that was refused. It also exits with 2 if
+tmp/main.foreign is missing, and quietly with 141 if its reader stops early, as `| head` does.
 
 ## The week
 A week is a JSON file, or `-` for standard input. Every field is required.

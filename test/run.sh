@@ -16,3 +16,16 @@ code=0
 "$PROGRAM" "$examples/two-valleys.json" >&- 2> err || code=$?
 test "$code" = 3
 grep -qF 'the output is incomplete' err
+
+# A reader that stops early isn't worth a message. This list is far longer than a pipe holds.
+python3 "$(dirname "$0")/make_week.py" 1 300 9 > week.json
+{ "$PROGRAM" --circuits week.json 2> err || echo $? > code; } | head -n 1 > /dev/null
+test "$(cat code)" = 141
+test ! -s err
+
+# Without its Python, the program can't start.
+cp "$PROGRAM" alone
+code=0
+./alone "$examples/two-valleys.json" > out 2> err || code=$?
+test "$code" = 2
+grep -qF 'alone.foreign' err
