@@ -4,8 +4,17 @@
 - **Where is the company's old Python module?** It wasn't supplied, so legacy/haulage.py stands in
   for it, written from the spec's one sentence. The real one should take its place.
 - **Do the real module's road times keep rule 7?** Taken as yes. One that rounds to the nearest
-  minute, or takes the shortest route and not the quickest, may break it, and its weeks would then
-  be refused. The times aren't repaired, as that would send trucks by routes it didn't choose.
+  minute, or takes the shortest route and not the quickest, breaks it even on examples/cariboo.json,
+  which is then refused. The alternative is to take any quicker detour in place of the direct route,
+  but that would send trucks by routes that the module didn't choose.
+- **Are the module's minutes and distances to be trusted?** Taken as yes, within rule 7, since the
+  spec keeps its road times. To catch wrong ones, the command would have to work them all out again.
+- **How long may the module take?** As long as it likes, so one that hangs hangs the command. Any
+  limit would also refuse a large enough map: the stand-in takes 15 s for 60 sites on 80,000 roads.
+- **How many orders does a real week have?** Taken as a few hundred at most, and README.md gives the
+  cost of more. The search always finishes one careful plan. A rougher one takes a half or a third
+  of the time, but at 500 orders it mostly drives 50 to 250 km farther empty. To use much less
+  memory, the command would have to stop listing every circuit.
 - **Does an order name its forest?** Taken as yes: a haul is a forest, a mill and a kind of wood,
   and the command only combines hauls. It never supplies a mill from another forest, so both plans
   drive the same distance loaded.

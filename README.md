@@ -31,8 +31,16 @@ truck leaves, counted from the start of its shift.
     No other choice of tours saves more.
 
 If the search stops before it's sure of the best plan, the last line says how much more another
-might save. On made-up weeks, 500 orders take 2 or 3 seconds, and 1,000 take up to 3 minutes and
-400 MB.
+might save.
+
+Time and memory grow at least with the cube of the number of orders, and depend on how many of them
+can share a tour. These figures are for made-up weeks.
+
+| Orders | Spread over 200 km, with 8 yards | In one district, where nearly any three fit a tour |
+|-|-|-|
+| 200 | 1 s, 30 MB | 5 s, 500 MB |
+| 500 | 2 to 8 s, 80 MB | 1 minute, 3 GB |
+| 1,000 | 1 to 4 minutes, 400 MB | Not tried, as it would need about 25 GB |
 
 It exits with 1 if an order can't be delivered, 2 for bad input, 3 if the output was lost and 4 if
 the Python module failed, crashed or gave an answer that was refused. It also exits with 2 if
@@ -82,8 +90,8 @@ The proofs stop at those rows and figures. Writing a distance as text, and putti
 figure in its place on the page, are only tested.
 
 **A refusal**
-- A week is refused as undeliverable exactly when it has an order that no tour could deliver, from
-  any yard and with any number of other loads.
+- A week is refused as undeliverable exactly when its road times pass the checks below and it has an
+  order that no tour could deliver, from any yard and with any number of other loads.
 - There's a message for each such order and for no other, and its reason is true. Wording the
   reason and writing the messages out are only tested.
 
@@ -101,8 +109,8 @@ The proofs rest on these checks. If one fails, the program stops and prints no p
   search reckoned.
 
 ## What's only tested
-- That the road times are those of the quickest routes, against two other algorithms. Times that are
-  wrong but consistent would pass the check above.
+- That the road times are those of the quickest routes, against two other algorithms. Times or
+  distances that are wrong but consistent, such as seconds for minutes, would pass the checks above.
 - That the choice is the best, the last line's figure, and that each circuit of `--circuits` can be
   driven and saves what it says. Small weeks are compared with an exhaustive search, also on road
   times that differ with the direction.

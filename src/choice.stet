@@ -6,8 +6,9 @@ import ./simplex { Share, Solution, tolerance }
 // No other choice saves over `shortfall` more than this one. Both are in tenths of a kilometre.
 pub data Choice { picks: List<Pick>, saving: Int, shortfall: Int }
 
-// The search stops after this many steps, which take a second or two. It counts steps and not time
-// so that a week always gets the same plan.
+// The search takes up no new draft after this many steps, which take a second or two. It always
+// finishes the one that it's on, and in a large week that may take a hundred times as many.
+// It counts steps and not time so that a week always gets the same plan.
 const usual_effort = 1_000_000_000
 
 // A choice that's partly made, with the circuits and loads that are still open.
@@ -63,7 +64,7 @@ pub fn choose(
 
 fn is_more_promising(a: Draft, b: Draft) -> Bool { a.bound > b.bound }
 
-// Each solution is also charged for copying its draft, so that the effort limits memory too.
+// Each solution is also charged for copying its draft, so that the effort limits the copies too.
 fn Draft.solve(self, edit work: Int) -> Solution {
   solution = simplex.solve(@circuits, @left)
   work += solution.work + 5000 + 30 * @circuits.size
