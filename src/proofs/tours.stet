@@ -70,8 +70,10 @@ proof fn skip_haul(region: Region, from: Str, haul: Haul, to: Str) {
       + minutes(region.times.routes, haul.forest, haul.mill)
       + minutes(region.times.routes, haul.mill, to)
 
-  // Cut out the forest, and then the mill.
+  // Cut out the forest.
   prove not road_times.is_shortcut(region.times.routes, from, haul.forest, haul.mill)
+
+  // Then cut out the mill.
   prove not road_times.is_shortcut(region.times.routes, from, haul.mill, to)
 }
 
