@@ -12,13 +12,18 @@ pub type Speed = Int where 1 <= it <= top_speed
 pub type Loads = Int where 0 <= it <= 1_000_000
 pub type Minutes = Int where 0 <= it <= 10_080
 
+pub type Days = Int where 1 <= it <= 7
+pub type Trucks = Int where 0 <= it <= 1000
+
 // A road can be driven in both directions.
 pub data Road { from: Name, to: Name, km: RoadLength, kmh: Speed }
 pub data Order { mill: Name, wood: Name, forest: Name, loads: Loads }
 pub data Trailer { name: Name, carries: List<Name> }
-pub data Yard { name: Name, trailers: List<Name> }
+pub data Yard { name: Name, trailers: List<Name>, trucks: Trucks? = none }
 
+// A week gives its days and every yard's trucks, or else none of them.
 pub data Week {
+  days: Days? = none,
   shift_minutes: Minutes,
   loading_minutes: Minutes,
   unloading_minutes: Minutes,
@@ -28,7 +33,8 @@ pub data Week {
   orders: List<Order>,
 }
 
-pub Week is Json
+pub Week is Json { null_is_none = false }
+pub Yard is Json { null_is_none = false }
 
 // One load of an order.
 pub data Haul { wood: Name, forest: Name, mill: Name }
@@ -49,6 +55,9 @@ pub spec fn has_no_repeats(week: Week) -> Bool {
 // Reads a week from JSON. Orders for no loads are left out, since they ask for nothing.
 pub fn Week.read(source: [u8]) -> Week {
   claim if succeeds { has_no_repeats(result) }
+  claim if succeeds {
+    every yard in result.yards { (yard.trucks is none) == (result.days is none) }
+  }
 
   // Nothing else is left out or changed.
   claim if succeeds {
@@ -59,7 +68,7 @@ pub fn Week.read(source: [u8]) -> Week {
   var week = json.decode_strict<Week>(source) catch e { fail InvalidWeek { mistakes: ["{e}"] } }
   week.orders.retain(order => order.loads > 0)
 
-  mistakes = week.repeated_entries() + week.unknown_names()
+  mistakes = week.repeated_entries() + week.unknown_names() + week.missing_fields()
   if not mistakes.is_empty() { fail InvalidWeek { mistakes } }
   week
 }
@@ -130,5 +139,16 @@ fn Week.unknown_names(self) -> List<Text> {
     if not on_a_road.has(site) { mistakes.push("no road starts or ends at {site}") }
   }
 
+  mistakes
+}
+
+fn Week.missing_fields(self) -> List<Text> {
+  claim result.is_empty() == every yard in @yards { (yard.trucks is none) == (@days is none) }
+
+  without_trucks = @yards.filter(yard => yard.trucks is none)
+  if @days is none and without_trucks.size == @yards.size { return [] }
+
+  var mistakes = without_trucks.map(yard => "the yard {yard.name} is missing the field trucks")
+  if @days is none { mistakes.push("the week is missing the field days") }
   mistakes
 }

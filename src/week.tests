@@ -28,6 +28,12 @@ test "a bad value is refused with its place in the file" {
     (`"wood": "chips"`, `"wood": " "`, "orders[2].wood"),
     (`"wood": "chips"`, `"wood": "a\nb"`, "orders[2].wood"),
     (`"kmh": 80`, `"kmh": 80, "one_way": true`, "roads[0]"),
+    (`"shift_minutes"`, `"days": 0, "shift_minutes"`, "days"),
+    (`"shift_minutes"`, `"days": 8, "shift_minutes"`, "days"),
+    (`"shift_minutes"`, `"days": null, "shift_minutes"`, "days"),
+    (`["bunk"]`, `["bunk"], "trucks": -1`, "yards[0].trucks"),
+    (`["bunk"]`, `["bunk"], "trucks": 1001`, "yards[0].trucks"),
+    (`["bunk"]`, `["bunk"], "trucks": null`, "yards[0].trucks"),
   )
 
   mistakes = mistakes_after(from, to)
@@ -47,4 +53,25 @@ test "a misspelled name is refused" {
     == ["the yard Westby has the trailer bonk, which isn't listed"]
   expect mistakes_after(`"forest": "Pine Ridge"`, `"forest": "Pine Rigde"`)
     == ["no road starts or ends at Pine Rigde"]
+}
+
+test "days and trucks are read" {
+  source = samples.two_valleys_json()
+    .replace(`"shift_minutes"`, `"days": 7, "shift_minutes"`)
+    .replace(`["bunk"]`, `["bunk"], "trucks": 0`)
+    .replace(`"chip van"]`, `"chip van"], "trucks": 1000`)
+  week = Week.read(source)
+  expect week.days == 7 and week.yards[0].trucks == 0 and week.yards[1].trucks == 1000
+}
+
+test "a week that gives only some of its days and trucks is told which are missing" {
+  expect mistakes_after(`"shift_minutes"`, `"days": 5, "shift_minutes"`) == [
+    "the yard Westby is missing the field trucks",
+    "the yard Easton is missing the field trucks",
+  ]
+
+  expect mistakes_after(`["bunk"]`, `["bunk"], "trucks": 2`)
+    == ["the yard Easton is missing the field trucks", "the week is missing the field days"]
+  expect mistakes_after(`"trailers": ["`, `"trucks": 2, "trailers": ["`)
+    == ["the week is missing the field days"]
 }
