@@ -1,8 +1,8 @@
 // A week's tours. Only this module can make a Plan, so every plan that's printed keeps the rules.
 import ./old_planner { Truck }
-import ./tours { MeasuredTour, Region, Tour, empty_distance, is_drivable }
+import ./tours { MeasuredTour, Region, Tour, empty_distance, is_drivable, separate_distance }
 import ./trips { are_best_trips, is_measured_trip, is_trip_for }
-import ./week { Haul, Km, Name, Order }
+import ./week { Haul, Km, Name, Order, Yard }
 
 // A tour that's driven `times` times in the week, and runs `empty` each time.
 pub data Run { tour: Tour, times: Size, empty: Km }
@@ -24,8 +24,17 @@ spec fn is_sound(region: Region, run: Run) -> Bool {
     and (run.tour.hauls.size == 1 or beats_separate_trips(region, run.tour))
 }
 
-// The tour runs empty less than any separate trips for its loads would, from whichever yards.
+// The tour runs empty less than any separate trips for its loads would, from whichever yards. With
+// trucks, a nearer yard may be full, so it only has to beat those from its own.
 spec fn beats_separate_trips(region: Region, tour: Tour) -> Bool {
+  if region.week.days is none {
+    beats_any_trips(region, tour)
+  } else {
+    empty_distance(region.times, tour) < separate_distance(region.times, tour)
+  }
+}
+
+spec fn beats_any_trips(region: Region, tour: Tour) -> Bool {
   every separate: List<Tour> {
     if are_trips_for(region, separate, tour.hauls) {
       empty_distance(region.times, tour) < separate.sum(trip => empty_distance(region.times, trip))
@@ -141,6 +150,51 @@ pub fn Plan.combining(region: Region, best_trips: [MeasuredTour], picks: [Pick])
   }
 
   Plan { region, runs: runs + separate_runs(region, best_trips, left) }
+}
+
+// Says to drive a pick of one to three loads from the yard at this position.
+pub data Assignment { yard: Size, pick: Pick }
+
+// Drives just these tours, which have to carry all the loads. As above, one that would break a rule
+// is a panic here.
+pub fn Plan.assigning(region: Region, assignments: [Assignment]) -> Plan {
+  from region
+  require region.week.days is not none
+  claim identical(result.region, region)
+
+  var runs = List<Run>(), left = copy region.week.orders
+  for assignment in assignments {
+    invariant are_same_hauls(left, region.week.orders)
+    invariant every run in runs { is_sound(region, run) }
+    invariant every delivery: Delivery {
+      received(runs, delivery) + ordered(left, delivery) == ordered(region.week.orders, delivery)
+    }
+
+    run = assigned_run(region, region.week.yards[assignment.yard], assignment.pick)
+    deduct(edit left, assignment.pick, run.tour.hauls)
+    runs.push(run)
+  }
+
+  if left.any(order => order.loads > 0) { panic("the picks carry fewer loads than were ordered") }
+  Plan { region, runs }
+}
+
+fn assigned_run(region: Region, yard: Yard, pick: Pick) -> Run {
+  proved require region.week.days is not none
+  claim is_sound(region, result) and result.times == pick.times
+  claim result.tour.hauls.size == pick.orders.size
+  claim every at, order in pick.orders {
+    order < region.week.orders.size and result.tour.hauls[at] == region.week.orders[order].haul()
+  }
+
+  if not (1 <= pick.orders.size <= 3) { panic("a tour takes one to three loads") }
+  found = region.tour_from(yard, pick.orders.map(order => region.week.orders[order].haul()))
+    else panic("the yard can't drive a tour that it was given")
+  if pick.orders.size > 1 and found.empty >= region.separate_empty(found.tour) {
+    panic("a circuit that was picked saves nothing")
+  }
+
+  Run { tour: found.tour, times: pick.times, empty: found.empty }
 }
 
 fn deduct(edit left: List<Order>, pick: Pick, hauls: [Haul]) {

@@ -48,3 +48,32 @@ test "an old plan that breaks a rule is refused" {
   expect Plan.out_and_back(region, [bunk, bunk]) fails WrongOldPlan {}
   expect Plan.out_and_back(region, [bunk, bunk, bunk]) fails WrongOldPlan {}
 }
+
+fn assignment(yard: Size, orders: List<Size>, times: Size) -> Assignment {
+  Assignment { yard, pick: Pick { orders, times } }
+}
+
+test "assigned tours leave from the yards that they were given" {
+  region = region_of(samples.with_trucks(two_valleys(), 5, [1, 1]))
+  assignments = [assignment(1, [1, 0], 4), assignment(1, [0], 1), assignment(1, [2], 2)]
+  plan = Plan.assigning(region, assignments)
+  expect summary(plan) == ["4 pulpwood+sawlogs Easton", "1 sawlogs Easton", "2 chips Easton"]
+  expect plan.runs.map(run => run.tour.trailer) == ["bunk", "bunk", "chip van"]
+}
+
+test "an assignment that would break a rule stops the program" {
+  var week = samples.with_trucks(two_valleys(), 5, [1, 1])
+  week.shift_minutes = 2000
+  region = region_of(week)
+  wrong = each(
+    assignment(1, [2], 1),     // One load of chips too few.
+    assignment(1, [2], 3),     // One too many.
+    assignment(0, [2], 2),     // Westby has no chip van.
+    assignment(1, [2, 2], 1),  // This runs empty just as far as two trips.
+  )
+
+  sim.allow_panics(1)
+  expect tasks.isolated(() => {
+    Plan.assigning(region, [assignment(0, [0], 5), assignment(0, [1], 4), wrong]).empty()
+  }) fails tasks.StopReport { .. }
+}

@@ -12,6 +12,13 @@ const two_valleys_file: [u8] = embed "../examples/two-valleys.json"
 pub fn two_valleys_json() -> Text { two_valleys_file.utf8_lossy() }
 pub fn two_valleys() -> Week { Week.read(two_valleys_file) }
 
+// Gives a week its days, and each of its yards these trucks.
+pub fn with_trucks(take week: Week, days: Int, trucks: [Int]) -> Week {
+  week.days = days
+  for at, count in trucks { week.yards[at].trucks = count }
+  week
+}
+
 // Asks the real Python for a week's road times.
 pub fn region_of(take week: Week) -> Region { planner.with_road_times(week) }
 

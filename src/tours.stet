@@ -3,15 +3,15 @@ part proofs/tours
 
 import ./old_planner { Route }
 import ./road_times { RoadTimes, distance, is_joined, minutes }
-import ./week { Haul, Km, Name, Week }
+import ./week { Haul, Km, Name, Week, Yard }
 
 pub data Region { week: Week, times: RoadTimes }
 
-// One truck's shift: from its yard, through each haul in turn, and home again.
+// One truck's round: from its yard, through each haul in turn, and home again.
 pub data Tour { yard: Name, trailer: Name, hauls: List<Haul> }
 
 // A drive between two stops. It has no wood if the truck is empty, and `leaves` is in minutes from
-// the start of the shift.
+// the start of the tour.
 pub data Leg { leaves: Int, from: Text, to: Text, wood: Text?, km: Km }
 
 pub data Itinerary { legs: List<Leg> = [], minutes: Int = 0, empty: Km = 0, loaded: Km = 0 }
@@ -38,6 +38,13 @@ pub spec fn is_drivable(region: Region, tour: Tour) -> Bool {
 pub spec fn empty_distance(times: RoadTimes, tour: Tour) -> Int {
   empty_after(times, tour, tour.hauls.size)
     + distance(times.routes, place_after(tour, tour.hauls.size), tour.yard)
+}
+
+// The same for a separate trip for each load, from the tour's own yard.
+pub spec fn separate_distance(times: RoadTimes, tour: Tour) -> Int {
+  tour.hauls.sum(haul => {
+    distance(times.routes, tour.yard, haul.forest) + distance(times.routes, haul.mill, tour.yard)
+  })
 }
 
 // The distance driven loaded, in tenths of a kilometre.
@@ -235,4 +242,32 @@ pub fn Region.best_tour(self, hauls: [Haul]) -> MeasuredTour? {
   }
 
   best
+}
+
+// Takes these hauls from this yard, on the first of its trailers that suits, if a truck may.
+pub fn Region.tour_from(self, yard: Yard, hauls: [Haul]) -> MeasuredTour? {
+  claim if result is some(found) {
+    found.tour.yard == yard.name
+      and found.tour.hauls == hauls
+      and is_drivable(self, found.tour)
+      and found.empty.units == empty_distance(@times, found.tour)
+  }
+
+  for trailer in yard.trailers {
+    tour = Tour { yard: yard.name, trailer, hauls }
+    if @empty_if_drivable(tour) is some(empty) { return MeasuredTour { tour, empty } }
+  }
+
+  none
+}
+
+// How far a tour's loads would run empty on separate trips from its own yard.
+pub fn Region.separate_empty(self, tour: Tour) -> Km {
+  claim result.units == separate_distance(@times, tour)
+
+  tour.hauls.sum(haul => {
+    out = @route(tour.yard, haul.forest) else panic("a tour's stops all have roads to its yard")
+    home = @route(haul.mill, tour.yard) else panic("a tour's stops all have roads to its yard")
+    out.km + home.km
+  })
 }
