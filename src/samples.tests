@@ -102,6 +102,36 @@ pub fn lopsided_region(seed: Int, order_count: Size, most_loads: Int) -> Region 
   region
 }
 
+// Either kind of week, with about as many shifts as it needs: often just enough, or too few.
+pub fn fleet_region(seed: Int, order_count: Size, most_loads: Int, is_lopsided: Bool) -> Region {
+  var rng = random.new(seed + 1)
+  var region = if is_lopsided {
+    lopsided_region(seed, order_count, most_loads)
+  } else {
+    small_region(seed, order_count, most_loads)
+  }
+
+  days = rng.between(1, 3)
+  most_trucks = region.week.orders.sum(order => Int(order.loads)).ceil_div(2 * days)
+  trucks = [rng.between(0, most_trucks), rng.between(0, most_trucks)]
+  region.week = with_trucks(region.week, days, trucks)
+  region
+}
+
+// Every sequence of one to three orders, given by their positions.
+pub fn sequences(order_count: Size) -> List<List<Size>> {
+  var found = List<List<Size>>()
+  for a in 0..order_count {
+    found.push([a])
+    for b in 0..order_count {
+      found.push([a, b])
+      for c in 0..order_count { found.push([a, b, c]) }
+    }
+  }
+
+  found
+}
+
 fn shorten_shift(edit region: Region, edit rng: random.Rng) {
   region.week.shift_minutes = 10_080
   longest_trip = region.week.orders
