@@ -1,0 +1,115 @@
+// Tours grouped into shifts, as the search holds them. An order may have a million loads, so like
+// tours and like shifts are counted and not listed.
+import ./catalog { Candidate, Catalog }
+
+// A tour that's driven `times` times.
+pub data Batch { tour: Candidate, times: Int }
+
+// What a truck of this yard drives in one shift.
+pub data Workday { yard: Size, batches: List<Batch> }
+
+// A workday that takes up `times` of its yard's shifts.
+pub data Block { workday: Workday, times: Int }
+
+// Each order's loads that need delivering, and each yard's shifts that are free for them.
+pub data Job { loads: List<Int>, shifts: List<Int> }
+
+// A schedule may use trucks that the yards don't have, and the search then names them in its
+// refusal. It's better if it has fewer of those, and after that if it drives less empty.
+pub data Cost { extra_trucks: Int, empty: Int }
+
+pub Cost is Ordered
+
+pub fn Workday.minutes(self) -> Int { @batches.sum(batch => batch.times * batch.tour.minutes) }
+pub fn Workday.empty(self) -> Int { @batches.sum(batch => batch.times * batch.tour.empty) }
+
+pub fn cost(catalog: Catalog, job: Job, blocks: [Block]) -> Cost {
+  Cost {
+    extra_trucks: extra_trucks(catalog, job, blocks).sum(),
+    empty: blocks.sum(block => block.times * block.workday.empty()),
+  }
+}
+
+// How many more trucks each yard needs for these blocks.
+pub fn extra_trucks(catalog: Catalog, job: Job, blocks: [Block]) -> List<Int> {
+  var free = copy job.shifts
+  for block in blocks { free[block.workday.yard] -= block.times }
+  free.map(count => max(-count, 0).ceil_div(catalog.days))
+}
+
+// Returns each of a yard's tours once, with the longest first.
+pub fn tours_of(blocks: [Block], yard: Size) -> List<Batch> {
+  var counts = Map<Candidate, Int>()
+  for block in blocks {
+    if block.workday.yard != yard { continue }
+    for batch in block.workday.batches {
+      counts.get_or_insert(batch.tour, 0) += block.times * batch.times
+    }
+  }
+
+  counts.map((tour, times) => Batch { tour, times }).sorted_by(batch => -batch.tour.minutes)
+}
+
+// Fills one shift after another, each with the longest tours that are left and still fit. No two of
+// those shifts can be joined, and there are no more of them than there are tours.
+pub fn pack(catalog: Catalog, yard: Size, take left: List<Batch>) -> List<Block> {
+  require left.all(batch => batch.times > 0 and batch.tour.minutes <= catalog.shift_minutes)
+
+  left.sort_by_int(batch => -batch.tour.minutes)
+  var blocks = List<Block>()
+  while not left.is_empty() {
+    var room = catalog.shift_minutes, taken = List<(Size, Int)>(), times = Int.max_value()
+    for at, batch in left {
+      minutes = batch.tour.minutes
+      count = if minutes == 0 { batch.times } else { min(batch.times, room / minutes) }
+      if count == 0 { continue }
+      taken.push((at, count))
+      room -= count * minutes
+      times = min(times, batch.times / count)
+    }
+
+    batches = taken.map(((at, count)) => Batch { tour: left[at].tour, times: count })
+    blocks.push(Block { workday: Workday { yard, batches }, times })
+    for (at, count) in taken { left[at].times -= times * count }
+    left.retain(batch => batch.times > 0)
+  }
+
+  blocks
+}
+
+// Returns the same tours on no more shifts at any yard, of which no two can be joined.
+pub fn tightened(catalog: Catalog, blocks: [Block]) -> List<Block> {
+  var tight = List<Block>()
+  for yard in 0..catalog.yards.size {
+    kept = joined(catalog, blocks.filter(block => block.workday.yard == yard))
+    packed = pack(catalog, yard, tours_of(kept, yard))
+    tight.append(if shift_count(packed) <= shift_count(kept) { packed } else { kept })
+  }
+
+  tight
+}
+
+pub fn shift_count(blocks: [Block]) -> Int { blocks.sum(block => block.times) }
+
+// Joins a yard's two shortest shifts for as long as they fit in one.
+fn joined(catalog: Catalog, take blocks: List<Block>) -> List<Block> {
+  while shift_count(blocks) >= 2 {
+    blocks.sort_by_int(block => block.workday.minutes())
+    second = if blocks[0].times >= 2 { 0 } else { 1 }
+    workday = Workday {
+      yard: blocks[0].workday.yard,
+      batches: blocks[0].workday.batches + blocks[second].workday.batches,
+    }
+
+    if workday.minutes() > catalog.shift_minutes { break }
+    times = if second == 0 { blocks[0].times / 2 } else { 1 }
+    blocks[0].times -= times
+    blocks[second].times -= times
+    blocks.retain(block => block.times > 0)
+
+    batches = tours_of([Block { workday, times: 1 }], workday.yard)
+    blocks.push(Block { workday: Workday { yard: workday.yard, batches }, times })
+  }
+
+  blocks
+}
