@@ -1,0 +1,20 @@
+import ../samples
+import ./model
+
+test "a few loads get the fewest extra trucks, and then the least empty driving" (
+  seed: u32,
+  is_lopsided: Bool,
+) {
+  (order_count, most) = each((5, 2), (3, 3), (7, 1))
+  region = samples.fleet_region(seed, order_count, most, is_lopsided)
+  catalog = Catalog.new(region)
+  job = model.job_of(region)
+  blocks = best(catalog, job)
+  model.expect_delivers(catalog, job, blocks)
+
+  cost = schedule.cost(catalog, job, blocks)
+  expect model.least_empty(region, schedule.extra_trucks(catalog, job, blocks)) == cost.empty
+  for first in 0..cost.extra_trucks {
+    expect model.least_empty(region, [first, cost.extra_trucks - 1 - first]) is none
+  }
+}
