@@ -5,6 +5,7 @@ import cli
 import glue
 import io
 import ./circuits
+import ./fleet/dispatch
 import ./plan
 import ./planner
 import ./report
@@ -24,6 +25,7 @@ Options is cli.Cli { week as "WEEK" }
 
 table Problem   | exit_code: u8 {
   undeliverable | 1
+  no_plan       | 1
   bad_input     | 2
   lost_output   | 3
   old_module    | 4
@@ -63,6 +65,12 @@ fn output_for(take week: Week, lists_circuits: Bool = false) -> Text {
       and failure.messages == refusal.faults.map(fault => fault.message())
   }
 
+  claim every dispatch.fit(_, _, _) failed refusal {
+    fails Failure(failure)
+      and failure.problem == :no_plan
+      and failure.messages == [refusal.message()]
+  }
+
   {
     region = planner.with_road_times(week)
     if lists_circuits {
@@ -76,6 +84,7 @@ fn output_for(take week: Week, lists_circuits: Bool = false) -> Text {
         problem: :undeliverable,
         messages: refusal.faults.map(fault => fault.message()),
       }
+      dispatch.NoPlan(refusal) => Failure { problem: :no_plan, messages: [refusal.message()] }
       glue.LibraryError(cause) => old_module_failure("failed: {cause.message}")
       road_times.WrongRoadTimes(fault) => old_module_failure(fault.description())
       plan.WrongOldPlan(_) => old_module_failure("made a plan that can't be driven")

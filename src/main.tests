@@ -1,4 +1,5 @@
 // These tests run the real main on a simulated machine.
+import json
 import server/scenarios { CommandResult, run_command }
 import ./old_planner { OldPlanner }
 import ./samples
@@ -51,6 +52,35 @@ test "each order at fault gets a line, with or without --circuits" with scenario
       exit_code: 1,
       stderr: "loaded-both-ways: can't deliver pulpwood {too_long}\n"
         + "loaded-both-ways: can't deliver chips {too_long}\n",
+    }
+  })
+}
+
+// The sample week, with these days and trucks.
+fn fleet_json(days: Int, trucks: [Int]) -> Text {
+  json.encode(samples.with_trucks(samples.two_valleys(), days, trucks))
+}
+
+test "too few trucks end with 1, and the message says how many more to find" with scenarios {
+  with_tool(() => {
+    input = fleet_json(2, [0, 0]).replace(`"loads":5`, `"loads":4`)
+    expect run_command("-", input: input) == CommandResult {
+      exit_code: 1,
+      stderr: "loaded-both-ways: too few trucks: "
+        + "2 more trucks at Westby and 1 more truck at Easton would be enough\n",
+    }
+
+    expect run_command("--circuits -", input: input) == run_command("--circuits week.json")
+  })
+}
+
+test "an order that no tour could deliver is refused before the trucks are counted" with scenarios {
+  with_tool(() => {
+    input = fleet_json(1, [0, 0]).replace(`["chips"]`, `["bark"]`)
+    expect run_command("-", input: input) == CommandResult {
+      exit_code: 1,
+      stderr: "loaded-both-ways: can't deliver chips from Spruce Lake to West Pulp: "
+        + "no yard has a trailer for it\n",
     }
   })
 }

@@ -1,16 +1,19 @@
 // Plans a week twice: as the old module would, and with combined tours.
 import ./choice
 import ./circuits
+import ./fleet/dispatch
 import ./network { is_reachable }
 import ./old_planner
 import ./plan { Plan, is_out_and_back, total_empty }
 import ./road_times { RoadTimes, is_joined }
+import ./roster { Roster, is_roster_of }
 import ./tours { Region }
 import ./trips { has_undeliverable_order }
 import ./week { Km, Week, is_site }
 
-// The best possible plan saves at most `shortfall` more than the new one.
-pub data Comparison { old_plan: Plan, new_plan: Plan, shortfall: Km }
+// The best possible plan saves at most `shortfall` more than the new one, which has a roster if the
+// week has trucks.
+pub data Comparison { old_plan: Plan, new_plan: Plan, roster: Roster?, shortfall: Km }
 
 pub fn with_road_times(take week: Week) -> Region {
   claim if succeeds { identical(result.week, old week) }
@@ -41,10 +44,16 @@ pub fn compare(region: Region) -> Comparison {
     any old_planner.out_and_back(_, _) returned trucks { is_out_and_back(result.old_plan, trucks) }
   }
 
-  // Nobody is worse off for switching: the new plan never drives farther empty than the old.
-  claim if succeeds {
+  // Without trucks, nobody is worse off for switching: the new plan never drives farther empty than
+  // the old, and there always is one.
+  claim if fails dispatch.NoPlan(_) { region.week.days is not none }
+  claim if succeeds and region.week.days is none {
     total_empty(result.new_plan.runs) <= total_empty(result.old_plan.runs)
   }
+
+  // With them, every tour is on a shift that its yard has.
+  claim if succeeds { (result.roster is none) == (region.week.days is none) }
+  claim if succeeds and result.roster is some(shifts) { is_roster_of(result.new_plan, shifts) }
 
   best_trips = trips.best_trips(region)
   old_plan = Plan.out_and_back(region, old_planner.out_and_back(region.week, region.times.routes))
@@ -58,5 +67,11 @@ pub fn compare(region: Region) -> Comparison {
     panic("the search misjudged its saving")
   }
 
-  Comparison { old_plan, new_plan, shortfall: Km.units(chosen.shortfall) }
+  shortfall = Km.units(chosen.shortfall)
+  if region.week.days is none {
+    return Comparison { old_plan, new_plan, roster: none, shortfall }
+  }
+
+  fitted = dispatch.fit(region, new_plan, shortfall)
+  Comparison { old_plan, new_plan: fitted.plan, roster: fitted.roster, shortfall: fitted.shortfall }
 }

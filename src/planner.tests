@@ -1,3 +1,4 @@
+import ./fleet/model
 import ./samples { small_region }
 import ./week { Haul, Road }
 
@@ -108,4 +109,32 @@ test "a separate trip leaves from the yard with the least empty driving" {
   comparison = compare(region)
   expect comparison.old_plan.runs[0].tour.yard == "Depot" and comparison.old_plan.empty() == 762.5
   expect comparison.new_plan.runs[0].tour.yard == "Camp" and comparison.new_plan.empty() == 712.5
+}
+
+// ## With trucks
+
+test "up to 10 loads get the best plan that fits, or a refusal that's certain" (
+  seed: u32,
+  is_lopsided: Bool,
+) {
+  region = samples.fleet_region(seed, 5, 2, is_lopsided)
+  comparison = compare(region) catch dispatch.NoPlan(refusal) {
+    expect refusal.is_certain and model.least_empty(region) is none
+    return
+  }
+
+  expect comparison.new_plan.empty().units == model.least_empty(region)
+  expect comparison.shortfall == 0
+}
+
+test "yards with a shift for each tour that they'd get drive no farther empty" (seed: u32) {
+  var region = samples.lopsided_region(seed, 6, each(1, 9))
+  unlimited = compare(region).new_plan
+  empty = unlimited.empty()
+  trucks = region.week.yards.map(yard => {
+    unlimited.runs.filter(run => run.tour.yard == yard.name).sum(run => run.times)
+  })
+
+  region.week = samples.with_trucks(region.week, 1, trucks)
+  expect compare(region).new_plan.empty() <= empty
 }

@@ -1,0 +1,109 @@
+// Plans a week for the trucks that each yard has. The search only proposes, and its schedule is
+// checked as it becomes a plan and a roster.
+import ../plan { Assignment, Pick, Plan }
+import ../roster { Roster, is_roster_of }
+import ../tours { Region }
+import ../week { Km, Name }
+import ./catalog { Catalog }
+import ./schedule { Batch, Block, Cost, Job }
+import ./search { Outcome }
+
+// A plan that fits the trucks saves at most `shortfall` more than this one.
+pub data Dispatch { plan: Plan, roster: Roster, shortfall: Km }
+
+// No plan was found, and `is_certain` says that there is none. These extra trucks would be enough.
+pub data NoPlan { is_certain: Bool, extra_trucks: List<(Name, Int)> }
+
+// `unlimited` is the plan that ignores the trucks. It's within `shortfall` of the best there is.
+pub fn fit(region: Region, unlimited: Plan, shortfall: Km) -> Dispatch {
+  from region
+  claim if succeeds {
+    identical(result.plan.region, region) and is_roster_of(result.plan, result.roster)
+  }
+
+  yards = region.week.yards
+  catalog = Catalog.new(region)
+  job = Job {
+    loads: region.week.orders.map(order => Int(order.loads)),
+    shifts: yards.map(yard => (yard.trucks else panic("every yard has trucks")) * catalog.days),
+  }
+
+  start = Outcome {
+    blocks: packed(catalog, unlimited),
+    least: Cost { extra_trucks: 0, empty: (unlimited.empty() - shortfall).units },
+  }
+
+  outcome = search.run(catalog, job, start)
+  extra = schedule.extra_trucks(catalog, job, outcome.blocks)
+  if extra.sum() > 0 {
+    fail NoPlan {
+      is_certain: outcome.least.extra_trucks > 0,
+      extra_trucks: List
+        .filled_by(yards.size, at => (yards[at].name, extra[at]))
+        .filter(((_, count)) => count > 0),
+    }
+  }
+
+  (assignments, groups) = numbered(yards.size, outcome.blocks)
+  plan = Plan.assigning(region, assignments)
+  least = Km.units(outcome.least.empty)
+  if plan.empty() < least { panic("the search misjudged the best that's possible") }
+  Dispatch { roster: roster.checked(plan, groups), shortfall: plan.empty() - least, plan }
+}
+
+// Puts a plan's tours into shifts, however many each yard then needs.
+fn packed(catalog: Catalog, plan: Plan) -> List<Block> {
+  week = plan.region.week
+  var blocks = List<Block>()
+  for at, yard in week.yards {
+    batches = plan.runs.filter(run => run.tour.yard == yard.name).map(run => {
+      orders: List<Size> = run.tour.hauls.map(haul => {
+        week.orders.find_where(order => order.haul() == haul) else panic("every load was ordered")
+      })
+
+      tour = catalog.tour(at, orders) else panic("a tour that beats any trips beats its own yard's")
+      Batch { tour, times: run.times }
+    })
+
+    blocks.append(schedule.pack(catalog, at, batches))
+  }
+
+  blocks
+}
+
+// Returns the tours, and each yard's shifts as positions among them. Both go yard by yard with the
+// longest first, as they're printed.
+fn numbered(yard_count: Size, blocks: [Block]) -> (List<Assignment>, List<List<List<Size>>>) {
+  var assignments = List<Assignment>(), groups = List<List<List<Size>>>()
+  for yard in 0..yard_count {
+    var positions = Map<List<Size>, Size>()
+    for batch in schedule.tours_of(blocks, yard) {
+      positions[batch.tour.orders] = assignments.size
+      pick = Pick { orders: batch.tour.orders, times: batch.times }
+      assignments.push(Assignment { yard, pick })
+    }
+
+    own = blocks.filter(block => block.workday.yard == yard)
+    var shifts = List<List<Size>>()
+    for block in own.sorted_by(block => -block.workday.minutes()) {
+      var tours = List<Size>()
+      for batch in block.workday.batches {
+        tours.grow_by(batch.times, positions[batch.tour.orders])
+      }
+
+      shifts.grow_by(block.times, tours.sorted())
+    }
+
+    groups.push(shifts)
+  }
+
+  (assignments, groups)
+}
+
+pub fn NoPlan.message(self) -> Text {
+  claim result.starts_with(if @is_certain { "too few trucks: " } else { "found no plan " })
+
+  wanted = @extra_trucks.map(((yard, count)) => "{count.with_noun("more truck")} at {yard}")
+  verdict = if @is_certain { "too few trucks" } else { "found no plan that fits the trucks" }
+  "{verdict}: {wanted.join(" and ")} would be enough"
+}
