@@ -1,12 +1,14 @@
 // Groups and adds up a plan's tours for the report, so that report.stet only has to lay them out.
 import ./plan { Delivery, Plan, Run, ordered, received, total_empty }
+import ./roster { Shift, are_run_minutes, length_of }
 import ./tours { MeasuredTour, Region, Tour, loaded_distance, tour_minutes }
 import ./trips { is_best_trip }
 import ./week { Km, Name, has_no_repeats }
 
 pub data Section { yard: Name, tour_count: Int, runs: List<Run> }
 
-// Returns each yard's tours, with the longest first.
+// Returns each yard's tours, with the most loads first. With trucks, they keep the plan's order,
+// which gives them their numbers.
 pub fn sections(plan: Plan) -> List<Section> {
   proved require has_no_repeats(plan.region.week)
   claim result.map(section => section.yard) == plan.region.week.yards.map(yard => yard.name)
@@ -31,7 +33,11 @@ fn section(plan: Plan, yard: Name) -> Section {
   Section {
     yard,
     tour_count: runs.sum(run => run.times),
-    runs: runs.sorted_by(run => -run.tour.hauls.size),
+    runs: if plan.region.week.days is none {
+      runs.sorted_by(run => -run.tour.hauls.size)
+    } else {
+      runs
+    },
   }
 }
 
@@ -45,6 +51,17 @@ pub fn empty_if_separate(region: Region, tour: Tour) -> Km {
 
   best = tour.hauls.map(haul => region.best_tour([haul]) else panic("every order has a trip"))
   best.sum(trip => trip.empty)
+}
+
+// Returns when each of a shift's tours starts, and then when the truck is home.
+pub fn shift_times(plan: Plan, minutes: [Int], shift: Shift) -> List<Int> {
+  proved require are_run_minutes(plan, minutes)
+  claim result.size == shift.tours.size + 1
+  claim every at, time in result { time == length_of(plan, shift.tours[..at]) }
+
+  var times: List<Int> = [0]
+  for at, tour in shift.tours { times.push(times[at] + minutes[tour]) }
+  times
 }
 
 // The loads of one kind of wood that a mill ordered, and that the tours bring it.

@@ -183,3 +183,39 @@ test "damaged input is planned or refused, and never crashes" (position: u16, ne
     return
   }
 }
+
+const truck_examples = embed "../examples/trucks/"
+
+fn truck_example(name: Str) -> Text {
+  (_, contents) = truck_examples.first_where(file => file.0 == name) else panic("no such example")
+  contents.utf8_lossy()
+}
+
+test "each example with trucks gets the plan that's kept beside it" with scenarios {
+  name = each("shared-work", "two-trailers", "tight-packing", "near-yard-full", "no-trucks-nearby")
+  with_tool(() => {
+    expect run_command("-", input: truck_example("{name}.json"))
+      == CommandResult { stdout: truck_example("{name}.txt") }
+  })
+}
+
+test "the other examples with trucks are refused" with scenarios {
+  (name, exit_code, message) = each(
+    ("too-few-trucks", u8(1), "too few trucks: 1 more truck at Millside would be enough"),
+    ("missing-trucks", u8(2), "the yard Easton is missing the field trucks"),
+    ("eight-days", u8(2), `"days": must be 1 to 7`),
+  )
+
+  with_tool(() => {
+    expect run_command("-", input: truck_example("{name}.json"))
+      == CommandResult { exit_code, stderr: "loaded-both-ways: {message}\n" }
+  })
+}
+
+test "a week with trucks and no orders needs no shifts" {
+  var week = samples.with_trucks(samples.two_valleys(), 7, [1000, 0])
+  week.orders = []
+  expect output_for(week).starts_with(
+    "From Westby: 0 tours, 0 of 7,000 shifts\n\nFrom Easton: 0 tours, 0 of 0 shifts\n\nMill"
+  )
+}

@@ -5,6 +5,7 @@ import ./clock
 import ./figures { Section }
 import ./plan { Plan, Run }
 import ./planner { Comparison }
+import ./roster { Shift }
 import ./tours { Itinerary, Leg, Region, Tour, can_be_followed, is_itinerary_of, tour_minutes }
 import ./week { Km, Order, has_no_repeats }
 
@@ -14,7 +15,14 @@ pub fn plan_text(comparison: Comparison) -> Text {
   proved require has_no_repeats(comparison.new_plan.region.week)
 
   plan = comparison.new_plan
-  sections = figures.sections(plan).map(section => section_text(plan.region, section)) + [
+  yards = figures.sections(plan)
+  tours = if comparison.roster is some(shifts) {
+    List.filled_by(yards.size, at => fleet_section_text(plan, at, yards[at], shifts[at]))
+  } else {
+    yards.map(section => section_text(plan.region, section))
+  }
+
+  sections = tours + [
     deliveries(plan),
     comparison_table(comparison),
     verdict(comparison) + optimality(comparison.shortfall),
@@ -37,20 +45,53 @@ pub fn circuits_text(orders: [Order], take circuits: List<Circuit>) -> Text {
 }
 
 fn section_text(region: Region, section: Section) -> Text {
-  var text = "From {section.yard}: {section.tour_count.with_noun("tour", "tours")}\n"
-  for run in section.runs { text.add("\n{run_text(region, run)}") }
+  var text = "{yard_heading(section)}\n"
+  for run in section.runs { text.add("\n  {run_text(region, run)}") }
   text
+}
+
+// With trucks, the tours are numbered, and the yard's shifts follow them.
+fn fleet_section_text(plan: Plan, yard: Size, section: Section, shifts: [Shift]) -> Text {
+  week = plan.region.week
+  available = week.shifts()[yard]
+  var text =
+    "{yard_heading(section)}, {shifts.size.with_commas()} of {available.with_noun("shift")}\n"
+  for run in section.runs {
+    at = plan.runs.find(run) else panic("a section's tours are the plan's")
+    text.add("\n  Tour {at + 1}: {run_text(plan.region, run)}")
+  }
+
+  if not shifts.is_empty() { text.add("\n") }
+  minutes = roster.run_minutes(plan)
+  for shift in shifts {
+    times = figures.shift_times(plan, minutes, shift)
+    text.add("  Truck {shift.truck}, day {shift.day}: ")
+    for at, tour in shift.tours { text.add("tour {tour + 1} at {clock.hours(times[at])}, ") }
+    text.add("home at {clock.hours(times[shift.tours.size])}\n")
+  }
+
+  text
+}
+
+fn yard_heading(section: Section) -> Text {
+  "From {section.yard}: {section.tour_count.with_noun("tour", "tours")}"
 }
 
 fn run_text(region: Region, run: Run) -> Text {
   loads = run.tour.hauls.size.with_noun("load", "loads")
   var heading = "{run.times} × {run.tour.trailer}, {loads}, {km(run.empty)} empty"
   if run.tour.hauls.size > 1 {
-    heading.add(" ({km(figures.empty_if_separate(region, run.tour))} as separate trips)")
+    separate = if region.week.days is none {
+      figures.empty_if_separate(region, run.tour)
+    } else {
+      region.separate_empty(run.tour)
+    }
+
+    heading.add(" ({km(separate)} as separate trips)")
   }
 
   rows = timetable(region, run.tour)
-  "  {heading}\n" + indented("    ", unicode.format_table(rows, [:right, :left, :right]))
+  "{heading}\n" + indented("    ", unicode.format_table(rows, [:right, :left, :right]))
 }
 
 // The driver gets a row for each leg of the tour, in order, and one for the time home.
@@ -119,6 +160,10 @@ fn verdict(comparison: Comparison) -> Text {
   before = comparison.old_plan.empty()
   saved = before - comparison.new_plan.empty()
   if saved == 0 { return "The new plan drives as far empty as the old one.\n" }
+  if saved < 0 {
+    return "The new plan drives {km(-saved)} farther empty than the old one, "
+      + "which ignores the trucks.\n"
+  }
 
   share = Percent.units(
     saved.units.mul_div(1000, before.units, :half_even) else panic("it's at most 1000")

@@ -87,6 +87,12 @@ pub fn Week.sites(self) -> List<Text> {
   Set.of(yards + stops).keys()
 }
 
+// Returns how many shifts each yard has, in a week with trucks.
+pub fn Week.shifts(self) -> List<Int> {
+  days = @days else panic("only a week with trucks has shifts")
+  @yards.map(yard => days * (yard.trucks else panic("every yard has trucks")))
+}
+
 pub fn Order.haul(self) -> Haul { Haul { wood: @wood, forest: @forest, mill: @mill } }
 
 pub fn Haul.description(self) -> Text { "{@wood} from {@forest} to {@mill}" }

@@ -25,7 +25,7 @@ pub fn fit(region: Region, unlimited: Plan, shortfall: Km) -> Dispatch {
   catalog = Catalog.new(region)
   job = Job {
     loads: region.week.orders.map(order => Int(order.loads)),
-    shifts: yards.map(yard => (yard.trucks else panic("every yard has trucks")) * catalog.days),
+    shifts: region.week.shifts(),
   }
 
   start = Outcome {
