@@ -1,7 +1,8 @@
 // Chooses how many times to drive each circuit, to save as much empty driving as it can.
+import ./basis { tolerance }
 import ./circuits { Circuit }
 import ./plan { Pick }
-import ./simplex { Share, Solution, tolerance }
+import ./simplex { Share, Solution }
 
 // No other choice saves over `shortfall` more than this one. Both are in tenths of a kilometre.
 pub data Choice { picks: List<Pick>, saving: Int, shortfall: Int }
