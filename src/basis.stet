@@ -46,6 +46,15 @@ pub fn Basis.pivot<C>(edit self, take column: C, usage: [(Size, F64)], gain: F64
   true
 }
 
+// Works the prices out again from what each column is worth, without the errors that pivots add up.
+pub fn Basis.reprice<C>(edit self, worths: [F64]) {
+  for row, changes in @inverse {
+    var price = 0.0
+    for at, worth in worths { price += worth * changes[at] }
+    @prices[row] = price
+  }
+}
+
 // Works the columns' amounts out again from the real rows, which have no slivers.
 pub fn Basis.exact_amounts<C>(self, rows: [Int]) -> List<F64> {
   var amounts = List.filled(rows.size, 0.0)

@@ -23,6 +23,21 @@ pub Cost is Ordered
 pub fn Workday.minutes(self) -> Int { @batches.sum(batch => batch.times * batch.tour.minutes) }
 pub fn Workday.empty(self) -> Int { @batches.sum(batch => batch.times * batch.tour.empty) }
 
+// How many loads it takes of each order that it serves.
+pub fn Workday.loads(self) -> Map<Size, Int> {
+  var loads = Map<Size, Int>()
+  for batch in @batches {
+    for order in batch.tour.orders { loads.get_or_insert(order, 0) += batch.times }
+  }
+
+  loads
+}
+
+// How many times it can be driven if the orders have these loads.
+pub fn Workday.times_possible(self, left: [Int]) -> Int {
+  @loads().map((order, count) => left[order] / count).min() else panic("a workday has a tour")
+}
+
 pub fn cost(catalog: Catalog, job: Job, blocks: [Block]) -> Cost {
   Cost {
     extra_trucks: extra_trucks(catalog, job, blocks).sum(),
