@@ -112,7 +112,7 @@ pub fn fleet_region(seed: Int, order_count: Size, most_loads: Int, is_lopsided: 
   }
 
   days = rng.between(1, 3)
-  most_trucks = region.week.orders.sum(order => Int(order.loads)).ceil_div(2 * days)
+  most_trucks = min(region.week.orders.sum(order => Int(order.loads)).ceil_div(2 * days), 1000)
   trucks = [rng.between(0, most_trucks), rng.between(0, most_trucks)]
   region.week = with_trucks(region.week, days, trucks)
   region

@@ -2,6 +2,7 @@
 
 It reads every line, and shares no code with the program or with legacy/haulage.py.
 """
+import itertools
 import json
 import re
 import sys
@@ -14,6 +15,9 @@ plan = open(sys.argv[2], encoding="utf-8").read()
 carries = {trailer["name"]: trailer["carries"] for trailer in week["trailers"]}
 yards = {yard["name"]: yard["trailers"] for yard in week["yards"]}
 loading, unloading = week["loading_minutes"], week["unloading_minutes"]
+days = week.get("days")
+trucks = {yard["name"]: yard.get("trucks") for yard in week["yards"]}
+numbers = itertools.count(1)
 
 
 @cache
@@ -48,8 +52,10 @@ def trips_for(wood, forest, mill):
     ]
 
 
-def separate_trip(*haul):
-    return min(empty for minutes, empty in trips_for(*haul) if minutes <= week["shift_minutes"])
+def separate_trip(yard, wood, forest, mill):
+    if days:
+        return route(yard, forest)[1] + route(mill, yard)[1]
+    return min(empty for minutes, empty in trips_for(wood, forest, mill) if minutes <= week["shift_minutes"])
 
 
 def tenths(text):
@@ -90,19 +96,45 @@ def check_tour(yard, trailer, lines):
         place, minutes = end, minutes + driving + (0 if wood == "(empty)" else unloading)
     assert lines[-1].split() == [clock(minutes), "home"]
     assert place == yard and minutes <= week["shift_minutes"]
+    assert trailer == next(name for name in yards[yard] if all(haul[0] in carries[name] for haul in hauls))
     return hauls, minutes, empty
+
+
+def check_shifts(yard, lines, tours):
+    """Takes the times and the minutes of each of the yard's tours, by number."""
+    assert len(lines) <= trucks[yard] * days
+    driven, lengths = Counter(), []
+    for at, line in enumerate(lines):
+        listed = [int(number) for number in re.findall(r"tour (\d+) at", line)]
+        assert listed and listed == sorted(listed)
+        starts = list(itertools.accumulate((tours[number][1] for number in listed), initial=0))
+        legs = "".join(f"tour {number} at {clock(start)}, " for number, start in zip(listed, starts))
+        assert line == f"  Truck {at // days + 1}, day {at % days + 1}: {legs}home at {clock(starts[-1])}"
+        driven.update(listed)
+        lengths.append(starts[-1])
+    assert driven == {number: times for number, (times, _) in tours.items()}
+    assert all(length <= week["shift_minutes"] for length in lengths)
+    assert len(lengths) < 2 or lengths[-1] + lengths[-2] > week["shift_minutes"]
+    for longest_first in [lengths, [minutes for _, minutes in tours.values()]]:
+        assert longest_first == sorted(longest_first, reverse=True)
 
 
 def check_yard(yard, section, delivered):
     """Returns the yard's tours, minutes, loaded distance and empty distance."""
     title, *runs = section.split("\n\n")
-    totals = Counter()
+    shifts = runs.pop().splitlines() if days and runs else []
+    totals, tours, seen = Counter(), {}, set()
     for run in runs:
         heading, *lines = run.splitlines()
-        times, trailer = re.match(r"  ([1-9]\d*) × (.+), \d loads?, ", heading).groups()
+        number = next(numbers)
+        label = f"  Tour {number}: " if days else "  "
+        times, trailer = re.match(label + r"([1-9]\d*) × (.+), \d loads?, ", heading).groups()
         hauls, minutes, empty = check_tour(yard, trailer, lines)
-        expected = f"  {times} × {trailer}, {counted(len(hauls), 'load')}, {distance(empty)} empty"
-        separate = sum(separate_trip(*haul) for haul in hauls)
+        assert tuple(hauls) not in seen
+        seen.add(tuple(hauls))
+        tours[number] = int(times), minutes
+        expected = f"{label}{times} × {trailer}, {counted(len(hauls), 'load')}, {distance(empty)} empty"
+        separate = sum(separate_trip(yard, *haul) for haul in hauls)
         if len(hauls) == 1:
             assert empty == separate, heading
         else:
@@ -112,7 +144,11 @@ def check_yard(yard, section, delivered):
         for haul in hauls:
             delivered[haul] += int(times)
         totals.update(totals_of(int(times), hauls, minutes, empty))
-    assert title == f"From {yard}: {counted(totals['tours'], 'tour')}"
+    expected = f"From {yard}: {counted(totals['tours'], 'tour')}"
+    if days:
+        check_shifts(yard, shifts, tours)
+        expected += f", {len(shifts):,} of {counted(trucks[yard] * days, 'shift')}"
+    assert title == expected
     return totals
 
 
@@ -148,12 +184,18 @@ assert cells(comparison) == [
 ]
 
 saved = old["empty"] - new["empty"]
-share = round(Fraction(1000 * saved, old["empty"]))
 saving, optimality = verdict.splitlines()
-assert saved > 0
-assert saving == f"The new plan saves {distance(saved)} of empty driving ({share // 10}.{share % 10}%)."
+if days and saved < 0:
+    assert saving == f"The new plan drives {distance(-saved)} farther empty than the old one, which ignores the trucks."
+elif days and saved == 0:
+    assert saving == "The new plan drives as far empty as the old one."
+else:
+    share = round(Fraction(1000 * saved, old["empty"]))
+    assert saved > 0
+    assert saving == f"The new plan saves {distance(saved)} of empty driving ({share // 10}.{share % 10}%)."
 
-# On these weeks, the plan has to come within 1% of the greatest possible saving.
+# On these weeks, the plan has to come within 1% of the greatest possible saving. With trucks there
+# may be no saving, so it has to come within 1% of the least possible empty distance.
 if optimality != "No other choice of tours saves more.":
     shortfall = re.fullmatch(r"Another choice of tours might save up to (\S+) km more\.", optimality)
-    assert 0 < tenths(shortfall[1]) * 100 < saved
+    assert 0 < tenths(shortfall[1]) * 100 < (new["empty"] if days else saved)

@@ -1,10 +1,10 @@
-"""Prints a made-up week: python3 make_week.py SEED ORDERS MOST_LOADS"""
+"""Prints a made-up week: python3 make_week.py SEED ORDERS MOST_LOADS [DAYS TRUCKS_PER_YARD]"""
 import json
 import math
 import random
 import sys
 
-seed, order_count, most_loads = map(int, sys.argv[1:])
+seed, order_count, most_loads, *fleet = map(int, sys.argv[1:])
 rng = random.Random(seed)
 roads = []
 spots = {}
@@ -44,8 +44,10 @@ hauls = [
     for forest in forests
     if math.dist(spots[mill], spots[forest]) < 140
 ]
+days, trucks = ({"days": fleet[0]}, {"trucks": fleet[1]}) if fleet else ({}, {})
 json.dump(
     {
+        **days,
         "shift_minutes": 840,
         "loading_minutes": 30,
         "unloading_minutes": 20,
@@ -55,7 +57,7 @@ json.dump(
             {"name": "combination", "carries": ["pulpwood", "chips"]},
         ],
         "yards": [
-            {"name": name, "trailers": ["bunk", ["chip van", "combination"][at % 2]]}
+            {"name": name, "trailers": ["bunk", ["chip van", "combination"][at % 2]], **trucks}
             for at, name in enumerate(yards)
         ],
         "roads": roads,

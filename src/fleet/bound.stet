@@ -13,8 +13,9 @@ pub fn most_empty(catalog: Catalog, job: Job) -> Int {
   var most = 0
   for order, count in job.loads {
     if count == 0 { continue }
-    trips = List.filled_by(catalog.yards.size, yard => catalog.tour(yard, [order])?.empty)
-    most += count * (trips.filter_map(empty => empty).max() else panic("every order has a trip"))
+    longest =
+      catalog.trips(order).map(trip => trip.1.empty).max() else panic("every order has a trip")
+    most += count * longest
   }
 
   most

@@ -81,3 +81,13 @@ pub fn Catalog.tour(self, yard: Size, orders: [Size]) -> Candidate? {
   if minutes > @shift_minutes or (orders.size > 1 and empty >= separate) { return none }
   Candidate { orders: copy orders, minutes, empty }
 }
+
+// Returns each yard that can take a load of this order on its own, and the trip.
+pub fn Catalog.trips(self, order: Size) -> List<(Size, Candidate)> {
+  var trips = List<(Size, Candidate)>()
+  for yard in 0..@yards.size {
+    if @tour(yard, [order]) is some(trip) { trips.push((yard, trip)) }
+  }
+
+  trips
+}

@@ -10,11 +10,12 @@ pub const most_loads = 10
 data Partial { cost: Cost, shifts: List<(Size, Int)> }
 
 // The result has the fewest extra trucks that any schedule has, and of those the least empty.
-pub fn best(catalog: Catalog, job: Job) -> List<Block> {
+pub fn best(catalog: Catalog, job: Job, edit work: Int) -> List<Block> {
   require job.loads.sum() <= most_loads
 
   var loads = List<Size>()
   for order, count in job.loads { loads.grow_by(count, order) }
+  work += job.shifts.size * (20_000 + 20 * Int(3).pow(loads.size))
 
   workdays = List.filled_by(job.shifts.size, yard => best_workdays(catalog, yard, loads))
   var best = List<Partial?>.filled(1 << loads.size, none)

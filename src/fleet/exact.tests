@@ -9,7 +9,8 @@ test "a few loads get the fewest extra trucks, and then the least empty driving"
   region = samples.fleet_region(seed, order_count, most, is_lopsided)
   catalog = Catalog.new(region)
   job = model.job_of(region)
-  blocks = best(catalog, job)
+  var work = 0
+  blocks = best(catalog, job, edit work)
   model.expect_delivers(catalog, job, blocks)
 
   cost = schedule.cost(catalog, job, blocks)

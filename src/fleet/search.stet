@@ -1,7 +1,9 @@
 // Looks for the schedule with the least empty driving that the yards have trucks for.
 import ./catalog { Catalog }
 import ./exact
-import ./schedule { Block, Cost, Job }
+import ./relaxation
+import ./rounding
+import ./schedule { Block, Cost, Job, Workday }
 
 // The best schedule that was found. None has fewer extra trucks than `least` does, and none that
 // needs no extra trucks drives less empty than it does.
@@ -9,10 +11,16 @@ pub data Outcome { blocks: List<Block>, least: Cost }
 
 // `start` is what's known without regard to the trucks. If it fits them, the result is no worse.
 pub fn run(catalog: Catalog, job: Job, start: Outcome) -> Outcome {
+  var work = 0
   if job.loads.sum() <= exact.most_loads {
-    blocks = schedule.tightened(catalog, exact.best(catalog, job))
+    blocks = schedule.tightened(catalog, exact.best(catalog, job, edit work))
     return Outcome { least: schedule.cost(catalog, job, blocks), blocks }
   }
 
-  start
+  if schedule.cost(catalog, job, start.blocks).extra_trucks == 0 { return start }
+
+  var known: List<Workday> = start.blocks.map(block => block.workday)
+  least = max(start.least, relaxation.solve(catalog, job, :limit, edit known, edit work).least)
+  blocks = rounding.schedule_for(catalog, job, known, edit work)
+  Outcome { blocks: schedule.tightened(catalog, blocks), least }
 }
