@@ -219,3 +219,16 @@ test "a week with trucks and no orders needs no shifts" {
     "From Westby: 0 tours, 0 of 7,000 shifts\n\nFrom Easton: 0 tours, 0 of 0 shifts\n\nMill"
   )
 }
+
+const cariboo_file: [u8] = embed "../examples/cariboo.json"
+
+test "Cariboo drives no farther empty for having 2 trucks at each yard for 5 days" {
+  output = output_for(samples.with_trucks(Week.read(cariboo_file), 5, [2, 2, 2]))
+  expect output.ends_with("""
+     9,482.0 km  5,650.5 km
+
+    The new plan saves 3,831.5 km of empty driving (40.4%).
+    No other choice of tours saves more.
+
+    """)
+}

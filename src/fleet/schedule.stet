@@ -38,18 +38,22 @@ pub fn Workday.times_possible(self, left: [Int]) -> Int {
   @loads().map((order, count) => left[order] / count).min() else panic("a workday has a tour")
 }
 
-pub fn cost(catalog: Catalog, job: Job, blocks: [Block]) -> Cost {
-  Cost {
-    extra_trucks: extra_trucks(catalog, job, blocks).sum(),
-    empty: blocks.sum(block => block.times * block.workday.empty()),
-  }
+// How many shifts each yard has left after these blocks, which is negative if it has too few.
+pub fn Job.free_shifts(self, blocks: [Block]) -> List<Int> {
+  var free = copy @shifts
+  for block in blocks { free[block.workday.yard] -= block.times }
+  free
 }
 
 // How many more trucks each yard needs for these blocks.
 pub fn extra_trucks(catalog: Catalog, job: Job, blocks: [Block]) -> List<Int> {
-  var free = copy job.shifts
-  for block in blocks { free[block.workday.yard] -= block.times }
-  free.map(count => max(-count, 0).ceil_div(catalog.days))
+  job.free_shifts(blocks).map(free => max(-free, 0).ceil_div(catalog.days))
+}
+
+pub fn empty(blocks: [Block]) -> Int { blocks.sum(block => block.times * block.workday.empty()) }
+
+pub fn cost(catalog: Catalog, job: Job, blocks: [Block]) -> Cost {
+  Cost { extra_trucks: extra_trucks(catalog, job, blocks).sum(), empty: empty(blocks) }
 }
 
 // Returns each of a yard's tours once, with the longest first.

@@ -2,6 +2,7 @@
 import ./catalog { Catalog }
 import ./exact
 import ./relaxation
+import ./rework { Effort }
 import ./rounding
 import ./schedule { Block, Cost, Job, Workday }
 
@@ -10,7 +11,7 @@ import ./schedule { Block, Cost, Job, Workday }
 pub data Outcome { blocks: List<Block>, least: Cost }
 
 // `start` is what's known without regard to the trucks. If it fits them, the result is no worse.
-pub fn run(catalog: Catalog, job: Job, start: Outcome) -> Outcome {
+pub fn run(catalog: Catalog, job: Job, start: Outcome, effort: Effort = Effort {}) -> Outcome {
   var work = 0
   if job.loads.sum() <= exact.most_loads {
     blocks = schedule.tightened(catalog, exact.best(catalog, job, edit work))
@@ -21,6 +22,6 @@ pub fn run(catalog: Catalog, job: Job, start: Outcome) -> Outcome {
 
   var known: List<Workday> = start.blocks.map(block => block.workday)
   least = max(start.least, relaxation.solve(catalog, job, :limit, edit known, edit work).least)
-  blocks = rounding.schedule_for(catalog, job, known, edit work)
-  Outcome { blocks: schedule.tightened(catalog, blocks), least }
+  rounded = rounding.schedule_for(catalog, job, known, edit work)
+  Outcome { blocks: rework.improved(catalog, job, rounded, least.empty, effort), least }
 }
