@@ -5,8 +5,8 @@ import ../roster { Roster, is_roster_of }
 import ../tours { Region }
 import ../week { Km, Name }
 import ./catalog { Catalog }
-import ./schedule { Batch, Block, Cost, Job }
-import ./search { Outcome }
+import ./schedule { Batch, Block, Job }
+import ./search { Found }
 
 // A plan that fits the trucks saves at most `shortfall` more than this one.
 pub data Dispatch { plan: Plan, roster: Roster, shortfall: Km }
@@ -28,25 +28,22 @@ pub fn fit(region: Region, unlimited: Plan, shortfall: Km) -> Dispatch {
     shifts: region.week.shifts(),
   }
 
-  start = Outcome {
+  start = Found {
     blocks: packed(catalog, unlimited),
-    least: Cost { extra_trucks: 0, empty: (unlimited.empty() - shortfall).units },
+    least_empty: (unlimited.empty() - shortfall).units,
   }
 
-  outcome = search.run(catalog, job, start)
-  extra = schedule.extra_trucks(catalog, job, outcome.blocks)
-  if extra.sum() > 0 {
+  found = search.run(catalog, job, start) catch shortage {
+    extra = List.filled_by(yards.size, at => (yards[at].name, shortage.extra_trucks[at]))
     fail NoPlan {
-      is_certain: outcome.least.extra_trucks > 0,
-      extra_trucks: List
-        .filled_by(yards.size, at => (yards[at].name, extra[at]))
-        .filter(((_, count)) => count > 0),
+      is_certain: shortage.is_certain,
+      extra_trucks: extra.filter(((_, count)) => count > 0),
     }
   }
 
-  (assignments, groups) = numbered(yards.size, outcome.blocks)
+  (assignments, groups) = numbered(yards.size, found.blocks)
   plan = Plan.assigning(region, assignments)
-  least = Km.units(outcome.least.empty)
+  least = Km.units(found.least_empty)
   if plan.empty() < least { panic("the search misjudged the best that's possible") }
   Dispatch { roster: roster.checked(plan, groups), shortfall: plan.empty() - least, plan }
 }

@@ -1,0 +1,47 @@
+import ../samples
+import ./model
+
+const brief = Effort { patience: 5 }
+
+// Puts every load on a trip of its own, from the first yard that can take it.
+fn poor_start(catalog: Catalog, job: Job) -> Found {
+  var blocks = List<Block>()
+  for order, times in job.loads {
+    (yard, tour) = catalog.trips(order)[0]
+    blocks += schedule.pack(catalog, yard, [schedule.Batch { tour, times }])
+  }
+
+  Found { blocks, least_empty: 0 }
+}
+
+test "a search that may stop early says nothing that the model doesn't bear out" (
+  seed: u32,
+  is_lopsided: Bool,
+) {
+  region = samples.fleet_region(seed, 3, 8, is_lopsided)
+  catalog = Catalog.new(region)
+  job = model.job_of(region)
+  found = run(catalog, job, poor_start(catalog, job), brief) catch shortage {
+    if shortage.is_certain { expect model.least_empty(region) is none }
+    expect model.least_empty(region, shortage.extra_trucks) is not none
+    return
+  }
+
+  model.expect_delivers(catalog, job, found.blocks)
+  expect job.free_shifts(found.blocks).all(free => free >= 0)
+  best = model.least_empty(region) else panic("the model missed a plan")
+  expect found.least_empty <= best <= schedule.empty(found.blocks)
+}
+
+test "a refused week is planned once it has the trucks that were named" (seed: u32) {
+  region = samples.fleet_region(seed, 6, each(3, 40), true)
+  catalog = Catalog.new(region)
+  var job = model.job_of(region)
+  for edit shifts in job.shifts { shifts /= 3 }
+  start = poor_start(catalog, job)
+  _ = run(catalog, job, start, brief) catch shortage {
+    for yard, count in shortage.extra_trucks { job.shifts[yard] += count * catalog.days }
+    expect run(catalog, job, start, brief) succeeds
+    return
+  }
+}
