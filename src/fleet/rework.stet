@@ -32,7 +32,7 @@ pub fn improved(
 
 // This counts the shifts that are missing and not the trucks, so that each one that's saved shows.
 pub fn score(job: Job, blocks: [Block]) -> (Int, Int) {
-  (job.free_shifts(blocks).sum(free => max(-free, 0)), schedule.empty(blocks))
+  (job.missing_shifts(blocks).sum(), schedule.empty(blocks))
 }
 
 fn reworked(

@@ -45,9 +45,13 @@ pub fn Job.free_shifts(self, blocks: [Block]) -> List<Int> {
   free
 }
 
+pub fn Job.missing_shifts(self, blocks: [Block]) -> List<Int> {
+  @free_shifts(blocks).map(free => max(-free, 0))
+}
+
 // How many more trucks each yard needs for these blocks.
 pub fn extra_trucks(catalog: Catalog, job: Job, blocks: [Block]) -> List<Int> {
-  job.free_shifts(blocks).map(free => max(-free, 0).ceil_div(catalog.days))
+  job.missing_shifts(blocks).map(count => count.ceil_div(catalog.days))
 }
 
 pub fn empty(blocks: [Block]) -> Int { blocks.sum(block => block.times * block.workday.empty()) }

@@ -34,10 +34,13 @@ fn enough_trucks(
   effort: Effort,
   take extra: List<Int>,
 ) -> List<Int> {
+  // A near miss takes seconds to give up on, so each one makes the next step larger.
+  var near_misses = 0
   loop {
     shifts = List.filled_by(extra.size, yard => job.shifts[yard] + extra[yard] * catalog.days)
     _ = first_fit(catalog, Job { loads: copy job.loads, shifts }, start, effort) catch shortage {
-      for yard, count in shortage.extra_trucks { extra[yard] += count }
+      if not shortage.is_certain { near_misses += 1 }
+      for yard, count in shortage.extra_trucks { extra[yard] += count * max(near_misses, 1) }
       continue
     }
 
@@ -55,7 +58,7 @@ fn first_fit(catalog: Catalog, job: Job, start: Found, effort: Effort) -> Found 
     return Found { least_empty: schedule.empty(blocks), blocks }
   }
 
-  if job.free_shifts(start.blocks).all(free => free >= 0) { return start }
+  if job.missing_shifts(start.blocks).sum() == 0 { return start }
 
   var known: List<Workday> = start.blocks.map(block => block.workday)
   relaxed = relaxation.solve(catalog, job, :limit, edit known, edit work)
@@ -64,14 +67,34 @@ fn first_fit(catalog: Catalog, job: Job, start: Found, effort: Effort) -> Found 
     fail Shortage { is_certain, extra_trucks: trucks_to_try(catalog, relaxed.overflow) }
   }
 
-  rounded = rounding.schedule_for(catalog, job, known, edit work)
+  rounded = rounded_to_fit(catalog, job, known, effort)
   blocks = rework.improved(catalog, job, rounded, Int.max_value(), effort)
-  overflow = job.free_shifts(blocks).map(free => F64(max(-free, 0)))
+  overflow = job.missing_shifts(blocks).map(count => F64(count))
   if overflow.sum() > 0.0 {
     fail Shortage { is_certain, extra_trucks: trucks_to_try(catalog, overflow) }
   }
 
   Found { blocks, least_empty: max(start.least_empty, relaxed.least.empty) }
+}
+
+// Rounding may use up a yard's shifts, and then be left with loads that only that yard can take. If
+// so, this starts again with more and more of those shifts held back for the end.
+fn rounded_to_fit(catalog: Catalog, job: Job, known: [Workday], effort: Effort) -> List<Block> {
+  var work = 0, reduced = copy job
+  var best = schedule.tightened(catalog, rounding.schedule_for(catalog, job, known, edit work))
+  var missing = job.missing_shifts(best)
+  for attempt in 1..=6 {
+    if missing.sum() == 0 or work >= effort.steps { break }
+    for yard, count in missing {
+      reduced.shifts[yard] = max(reduced.shifts[yard] - attempt * count, 0)
+    }
+
+    next = schedule.tightened(catalog, rounding.schedule_for(catalog, reduced, known, edit work))
+    missing = job.missing_shifts(next)
+    if rework.score(job, next) < rework.score(job, best) { best = next }
+  }
+
+  best
 }
 
 // Returns the trucks that would be busy all week with the shifts that each yard lacks, or else one
