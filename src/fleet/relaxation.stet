@@ -21,7 +21,7 @@ pub data Relaxation {
 // has none of those, so that any of its shares can be driven.
 pub table Goal | is_strict: Bool | most_rounds: Int {
   limit        | false           | 150
-  strict       | true            | 30
+  strict       | true            | 60
 }
 
 // `known` holds workdays to start from, and is left with those that may help next time.
