@@ -3,7 +3,7 @@ import json
 import server/scenarios { CommandResult, run_command }
 import ./old_planner { OldPlanner }
 import ./samples
-import ./week { Road, Yard }
+import ./week { Order, Road, Yard }
 
 const two_valleys_plan: [u8] = embed "../examples/two-valleys.txt"
 
@@ -231,4 +231,13 @@ test "Cariboo drives no farther empty for having 2 trucks at each yard for 5 day
     No other choice of tours saves more.
 
     """)
+}
+
+test "a tight packing is still found among more than 10 loads" {
+  var week = Week.read(truck_example("tight-packing.json"))
+  week.loading_minutes = 0
+  week.unloading_minutes = 0
+  for edit road in week.roads { road.km += 25.0 }
+  week.orders.push(Order { mill: "Millside", wood: "sawlogs", forest: "Millside", loads: 50 })
+  expect output_for(week).starts_with("From Millside: 56 tours, 2 of 2 shifts\n")
 }

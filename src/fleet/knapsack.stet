@@ -36,8 +36,10 @@ pub fn Knapsack.new(
 }
 
 // No shift from this yard makes more than this.
-pub fn Knapsack.most_profit(self) -> i128 {
-  @most[@most.size - 1] + @instant.sum(offer => i128(offer.profit) * @loads[offer.tour.orders[0]])
+pub fn Knapsack.most_profit(self) -> i128 { @most[@most.size - 1] + @instant_profit() }
+
+fn Knapsack.instant_profit(self) -> i128 {
+  @instant.sum(offer => i128(offer.profit) * @loads[offer.tour.orders[0]])
 }
 
 // Returns up to `limit` shifts that make more than `to_beat`. Unless `is_strict`, one of them makes
@@ -57,10 +59,18 @@ pub fn Knapsack.best_workdays(
   var found = Set<Workday>()
   for first in firsts {
     if first is some(at) and @most_profit() - @loss(@timed[at], room) <= to_beat { break }
-    (workday, profit) = @fill(first, is_strict)
+    (workday, profit) = @workday(@fill(first, is_strict), is_strict)
     work += @loads.size + 3 * @timed.size * workday.batches.size
     if profit > to_beat { found.add(workday) }
     if found.size >= limit { break }
+  }
+
+  if is_strict and found.is_empty() {
+    var trial = Trial { left: copy @loads }
+    _ = @extend(edit trial, @timed.size, room, to_beat - @instant_profit())
+    (workday, profit) = @workday(trial.counts, is_strict)
+    if profit > to_beat { found.add(workday) }
+    work += 10 * trial.steps
   }
 
   found.keys()
@@ -72,7 +82,7 @@ fn Knapsack.loss(self, offer: Offer, room: Int) -> Int {
 }
 
 // Starts a shift with the timed offer at `first`, and goes on with whichever loses least.
-fn Knapsack.fill(self, first: Size?, is_strict: Bool) -> (Workday, i128) {
+fn Knapsack.fill(self, first: Size?, is_strict: Bool) -> Map<Size, Int> {
   var left = copy @loads, room = @most.size - 1, counts = Map<Size, Int>(), next = first
   while next is some(at) {
     offer = @timed[at]
@@ -88,8 +98,50 @@ fn Knapsack.fill(self, first: Size?, is_strict: Bool) -> (Workday, i128) {
     next = @least_loss(room, left)
   }
 
-  taken = counts.keys().sorted().map(at => (@timed[at], counts[at]))
-    + @instant.map(offer => (offer, left[offer.tour.orders[0]])).filter(((_, times)) => times > 0)
+  counts
+}
+
+// A shift that's being tried: how often it drives each timed offer, and the loads that leaves.
+type Trial { left: List<Int>, counts: Map<Size, Int> = Map(), steps: Int = 0 }
+
+const most_steps = 30_000
+
+// `fill` can miss the one mix of scarce loads that fits. This tries every mix of the first `count`
+// timed offers, as far as its steps allow, and returns true once it has added more than `wanted`.
+fn Knapsack.extend(self, edit trial: Trial, count: Size, room: Int, wanted: i128) -> Bool {
+  if wanted < 0 { return true }
+
+  for at in reverse 0..count {
+    if trial.steps >= most_steps { break }
+    trial.steps += 1
+    offer = @timed[at]
+    rest = room - offer.tour.minutes
+    if rest < 0 or offer.profit + @most[rest] <= wanted or not fits(offer, room, trial.left) {
+      continue
+    }
+
+    for order in offer.tour.orders { trial.left[order] -= 1 }
+    if @extend(edit trial, at + 1, rest, wanted - offer.profit) {
+      trial.counts.increment(at)
+      return true
+    }
+
+    for order in offer.tour.orders { trial.left[order] += 1 }
+  }
+
+  false
+}
+
+// Returns a shift with these timed offers and all the instant ones, and its profit.
+fn Knapsack.workday(self, counts: Map<Size, Int>, is_strict: Bool) -> (Workday, i128) {
+  var taken = counts.keys().sorted().map(at => (@timed[at], counts[at]))
+  for offer in @instant {
+    order = offer.tour.orders[0]
+    used = taken.sum(((other, times)) => times * other.tour.orders.count(load => load == order))
+    times = if is_strict { @loads[order] - used } else { @loads[order] }
+    if times > 0 { taken.push((offer, times)) }
+  }
+
   batches = taken.map(((offer, times)) => Batch { tour: offer.tour, times })
   (Workday { yard: @yard, batches }, taken.sum(((offer, times)) => i128(offer.profit) * times))
 }

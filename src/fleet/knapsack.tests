@@ -45,3 +45,13 @@ test "a shift takes every trip that takes no time" {
   expect knapsack.best_workdays(0, 1, true, edit work).map(day => i128(profit_of(day, offers)))
     == [knapsack.most_profit()]
 }
+
+test "scarce loads fill a shift exactly, even if the greedy choice doesn't" {
+  // Any start is followed by the quickest trip, as if there were plenty of it.
+  lengths = [2, 11, 19, 30]
+  offers = List.filled_by(4, order => trip(order, lengths[order], lengths[order]))
+  var work = 0
+  loads = [1, 1, 1, 1]
+  workdays = Knapsack.new(0, 60, loads, offers, edit work).best_workdays(59, 5, true, edit work)
+  expect workdays.map(workday => workday.batches.map(batch => batch.tour.minutes)) == [[11, 19, 30]]
+}
