@@ -1,7 +1,9 @@
 // A week's tours. Only this module can make a Plan, so every plan that's printed keeps the rules.
 import ./old_planner { Truck }
-import ./tours { MeasuredTour, Region, Tour, empty_distance, is_drivable, separate_distance }
-import ./trips { are_best_trips, is_measured_trip, is_trip_for }
+import ./tours {
+  MeasuredTour, Region, Tour, empty_distance, is_drivable, separate_distance, trip_distance,
+}
+import ./trips { are_best_trips, is_best_trip, is_measured_trip, is_trip_for }
 import ./week { Haul, Km, Name, Order, Yard }
 
 // A tour that's driven `times` times in the week, and runs `empty` each time.
@@ -291,7 +293,28 @@ fn circuit_run(region: Region, best_trips: [MeasuredTour], pick: Pick) -> Run {
     panic("a circuit that was picked saves nothing")
   }
 
+  prove every order in pick.orders { order < best_trips.size }
+  proof beats_best_trips(region, best.tour, pick.orders.map(order => best_trips[order]))
   Run { tour: best.tour, times: pick.times, empty: best.empty }
+}
+
+// A tour that beats its loads' best trips beats any others. Those include its own yard's, since
+// each of its loads could go alone on the same truck.
+proof fn beats_best_trips(region: Region, tour: Tour, best: [MeasuredTour]) {
+  require is_drivable(region, tour) and 2 <= tour.hauls.size <= 3 and best.size == tour.hauls.size
+  require every at, trip in best { is_best_trip(region, trip, tour.hauls[at]) }
+  require empty_distance(region.times, tour) < best.sum(trip => trip.empty.units)
+  claim beats_separate_trips(region, tour)
+
+  prove beats_any_trips(region, tour)
+  prove every at, haul in tour.hauls {
+    best[at].empty.units <= trip_distance(region.times, tour.yard, haul)
+  } by {
+    tours.drivable_alone(region, tour, at)
+    prove is_trip_for(region, Tour { ..tour, hauls: [haul] }, haul)
+    prove empty_distance(region.times, Tour { ..tour, hauls: [haul] })
+      == trip_distance(region.times, tour.yard, haul)
+  }
 }
 
 pub fn Plan.empty(self) -> Km {

@@ -98,8 +98,17 @@ fn check_tours(plan: Plan, yard: Yard, shifts: [Shift]) {
   claim drive_own_tours(plan, yard, shifts)
 
   var driven = List.filled(plan.runs.size, 0)
-  for shift in shifts {
-    for tour in shift.tours { driven[tour] += 1 }
+  for done, shift in shifts {
+    invariant driven.size == plan.runs.size
+    invariant every earlier in shifts[..done] {
+      every tour in earlier.tours { tour < plan.runs.size }
+    }
+
+    invariant every at, count in driven {
+      count == shifts[..done].sum(earlier => earlier.tours.count_of(at))
+    }
+
+    count_tours(edit driven, shift.tours)
   }
 
   for at, run in plan.runs {
@@ -109,13 +118,30 @@ fn check_tours(plan: Plan, yard: Yard, shifts: [Shift]) {
   }
 }
 
+fn count_tours(edit driven: [Int], tours: [Size]) {
+  claim every tour in tours { tour < driven.size }
+  claim every at, count in driven { count == (old driven)[at] + tours.count_of(at) }
+
+  for done, tour in tours {
+    invariant every earlier in tours[..done] { earlier < driven.size }
+    invariant every at, count in driven { count == (old driven)[at] + tours[..done].count_of(at) }
+
+    driven[tour] += 1
+  }
+}
+
 fn check_lengths(plan: Plan, minutes: [Int], shifts: [Shift]) {
   proved require are_run_minutes(plan, minutes)
   claim are_well_filled(plan, shifts)
 
   limit = plan.region.week.shift_minutes
   var shortest: Int? = none
-  for shift in shifts {
+  for done, shift in shifts {
+    invariant are_well_filled(plan, shifts[..done])
+    invariant every at in 0..done {
+      shortest is some(least) and least <= length_of(plan, shifts[at].tours)
+    }
+
     length = shift.tours.sum(tour => minutes[tour])
     if length > limit { panic("a shift is too long") }
     if shortest is some(other) and other + length <= limit { panic("two shifts could be one") }

@@ -42,9 +42,11 @@ pub spec fn empty_distance(times: RoadTimes, tour: Tour) -> Int {
 
 // The same for a separate trip for each load, from the tour's own yard.
 pub spec fn separate_distance(times: RoadTimes, tour: Tour) -> Int {
-  tour.hauls.sum(haul => {
-    distance(times.routes, tour.yard, haul.forest) + distance(times.routes, haul.mill, tour.yard)
-  })
+  tour.hauls.sum(haul => trip_distance(times, tour.yard, haul))
+}
+
+pub spec fn trip_distance(times: RoadTimes, yard: Str, haul: Haul) -> Int {
+  distance(times.routes, yard, haul.forest) + distance(times.routes, haul.mill, yard)
 }
 
 // The distance driven loaded, in tenths of a kilometre.
