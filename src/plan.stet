@@ -166,8 +166,6 @@ pub fn Plan.assigning(region: Region, assignments: [Assignment]) -> Plan {
 
   var runs = List<Run>(), left = copy region.week.orders
   for assignment in assignments {
-    invariant are_same_hauls(left, region.week.orders)
-    invariant every run in runs { is_sound(region, run) }
     invariant every delivery: Delivery {
       received(runs, delivery) + ordered(left, delivery) == ordered(region.week.orders, delivery)
     }
@@ -293,7 +291,6 @@ fn circuit_run(region: Region, best_trips: [MeasuredTour], pick: Pick) -> Run {
     panic("a circuit that was picked saves nothing")
   }
 
-  prove every order in pick.orders { order < best_trips.size }
   proof beats_best_trips(region, best.tour, pick.orders.map(order => best_trips[order]))
   Run { tour: best.tour, times: pick.times, empty: best.empty }
 }
@@ -311,7 +308,6 @@ proof fn beats_best_trips(region: Region, tour: Tour, best: [MeasuredTour]) {
     best[at].empty.units <= trip_distance(region.times, tour.yard, haul)
   } by {
     tours.drivable_alone(region, tour, at)
-    prove is_trip_for(region, Tour { ..tour, hauls: [haul] }, haul)
     prove empty_distance(region.times, Tour { ..tour, hauls: [haul] })
       == trip_distance(region.times, tour.yard, haul)
   }

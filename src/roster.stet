@@ -99,11 +99,6 @@ fn check_tours(plan: Plan, yard: Yard, shifts: [Shift]) {
 
   var driven = List.filled(plan.runs.size, 0)
   for done, shift in shifts {
-    invariant driven.size == plan.runs.size
-    invariant every earlier in shifts[..done] {
-      every tour in earlier.tours { tour < plan.runs.size }
-    }
-
     invariant every at, count in driven {
       count == shifts[..done].sum(earlier => earlier.tours.count_of(at))
     }
@@ -122,12 +117,7 @@ fn count_tours(edit driven: [Int], tours: [Size]) {
   claim every tour in tours { tour < driven.size }
   claim every at, count in driven { count == (old driven)[at] + tours.count_of(at) }
 
-  for done, tour in tours {
-    invariant every earlier in tours[..done] { earlier < driven.size }
-    invariant every at, count in driven { count == (old driven)[at] + tours[..done].count_of(at) }
-
-    driven[tour] += 1
-  }
+  for tour in tours { driven[tour] += 1 }
 }
 
 fn check_lengths(plan: Plan, minutes: [Int], shifts: [Shift]) {
