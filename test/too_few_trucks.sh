@@ -29,5 +29,5 @@ END
 done
 
 # No fleet could take the most loads that are allowed.
-python3 "$here/make_week.py" 1 200 1000000 7 1000 > week.json
+python3 "$here/make_week.py" 1 100 1000000 7 1000 > week.json
 refuse

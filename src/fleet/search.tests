@@ -18,7 +18,13 @@ test "a search that may stop early says nothing that the model doesn't bear out"
   seed: u32,
   is_lopsided: Bool,
 ) {
-  region = samples.fleet_region(seed, 3, 8, is_lopsided)
+  var region = samples.fleet_region(seed, 3, 8, is_lopsided)
+
+  // Some trips then take no time at all.
+  if each(false, true) {
+    (region.week.loading_minutes, region.week.unloading_minutes) = (0, 0)
+  }
+
   catalog = Catalog.new(region)
   job = model.job_of(region)
   found = run(catalog, job, poor_start(catalog, job), brief) catch shortage {
