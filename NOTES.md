@@ -17,8 +17,8 @@
    those from the tour's own yard if the week gives trucks, and otherwise the best from any yards.
 5. Without trucks, the new plan never drives farther empty than the old one. With them, it drives no
    farther empty than it would without, if every yard has a shift for each tour that it would get.
-6. A week that can't be delivered in full is refused, with all the orders at fault and no others.
-   No part of a plan is printed.
+6. A week that can't be delivered in full is refused, and no part of a plan is printed. If no tour
+   could deliver some orders, the refusal names all of those and no others, whatever the trucks.
 7. No plan or refusal rests on road times in which a detour is quicker than the direct route, or
    that join other sites than the week's roads do. Such times are a failure of the Python module.
 8. What's printed is the plan: each tour once, with legs that a driver can follow, and true totals.
@@ -53,4 +53,5 @@
   are a repeated yard or trailer and an unknown field. Names have to match exactly.
 - One route that's out of range fails the whole week, even if no tour would have used it.
 - If Python dies, or its answer isn't of the right type, a trace comes before the one-line message.
+- A refusal for want of trucks names one set of extra trucks, though others might do as well.
 - The same file always gets the same plan.

@@ -1,7 +1,8 @@
 # Loaded Both Ways
 Combines a week's timber hauls into tours of two or three loads that cut empty driving. It prints
 the tours from each home yard, and compares them with the old plan, which sends every load out and
-back. The road times and the old plan come from a Python module, legacy/haulage.py.
+back. If the week gives each yard's trucks, it also puts every tour on a truck and a day. The road
+times and the old plan come from a Python module, legacy/haulage.py.
 
 ## Running it
 Build it with `stet build`, which needs Python 3.11 or later and a C compiler. Keep the folder
@@ -11,7 +12,7 @@ tmp/main.foreign beside the program.
     tmp/main --circuits examples/cariboo.json   # the circuits that a plan is chosen from
 
 The first prints examples/two-valleys.txt, which begins and ends like this. Each time is when the
-truck leaves, counted from the start of its shift.
+truck leaves, counted from the start of its tour.
 
     From Westby: 5 tours
 
@@ -42,40 +43,82 @@ can share a tour. These figures are for made-up weeks.
 | 500 | 2 to 8 s, 80 MB | 1 minute, 3 GB |
 | 1,000 | 1 to 4 minutes, 400 MB | Not tried, as it would need about 25 GB |
 
-It exits with 1 if an order can't be delivered, 2 for bad input, 3 if the output was lost and 4 if
-the Python module failed, crashed or gave an answer that was refused. It also exits with 2 if
-tmp/main.foreign is missing, and quietly with 141 if its reader stops early, as `| head` does.
+It exits with 1 if an order can't be delivered or no plan was found for the trucks, 2 for bad input,
+3 if the output was lost and 4 if the Python module failed, crashed or gave an answer that was
+refused. It also exits with 2 if tmp/main.foreign is missing, and quietly with 141 if its reader
+stops early, as `| head` does.
 
 ## The week
-A week is a JSON file, or `-` for standard input. Every field is required.
+A week is a JSON file, or `-` for standard input. Every field is required, but for `days` and
+`trucks`. A week gives its days and every yard's trucks, or else none of them.
 
 | Field | What it holds |
 |-|-|
-| `shift_minutes` | The longest that a tour may take, up to 10,080 |
+| `days` | The days that each truck can work, from 1 to 7 |
+| `shift_minutes` | The longest that a tour or a shift may take, up to 10,080 |
 | `loading_minutes`, `unloading_minutes` | The time for each load, up to 10,080 |
 | `trailers` | Each one's `name`, and the kinds of wood that it `carries` |
-| `yards` | Each one's `name`, and the names of its `trailers` |
+| `yards` | Each one's `name`, the names of its `trailers`, and its `trucks` (0 to 1,000) |
 | `roads` | `from`, `to`, `km` (up to 40,000, to one decimal place) and `kmh` (1 to 200) |
 | `orders` | `mill`, `wood`, `forest` and `loads` (up to 1,000,000) |
 
 Roads go both ways, and may end at junctions. Each yard, forest and mill has to be the end of one.
 
+## With trucks
+A truck works one shift a day from its own yard. It may drive several tours back to back, and change
+trailers between them. The tours are numbered, and each yard's shifts follow them, as in
+examples/trucks/two-trailers.txt:
+
+    From Westby: 2 tours, 1 of 10 shifts
+
+      Tour 1: 1 × chip van, 1 load, 75.0 km empty
+    …
+      Truck 1, day 1: tour 1 at 0:00, tour 2 at 3:20, home at 5:50
+
+A nearer yard may be full, so a combined tour only has to beat separate trips from its own yard, and
+the new plan may drive farther empty than the old one. `--circuits` ignores the trucks.
+
+A week of up to 10 loads gets the best plan that fits. For more, the search may stop early. If it
+has no plan, it prints one of these, and the week is planned once it has the trucks that are named.
+Up to 10 loads they're the fewest that would do. They may take a yard past the limit of 1,000.
+
+    too few trucks: 1 more truck at Millside would be enough
+    found no plan that fits the trucks: 2 more trucks at Westby would be enough
+
+The first means that no plan fits. The second means that one might, and is mostly seen when it would
+take nearly every minute of every shift.
+
+The search starts from the plan that ignores the trucks. These times include making that one, and
+are for made-up weeks with 8 yards, some of them full.
+
+| Orders | A plan | A refusal |
+|-|-|-|
+| 200 | 2 to 20 s | 1 to 30 s |
+| 500, spread over 200 km | 5 to 10 s | 20 to 45 s |
+| 500, in one district | 1 to 1½ minutes, 1 GB | 3 minutes |
+
 ## What's proved
 These hold for every week, given what the JSON library read and the road times that Python returned.
 
 **The week.** It's read as written, less any orders for no loads, and no trailer, yard or order
-is in it twice.
+is in it twice. It has its days and every yard's trucks, or none of them.
 
 **The plan**
 - Every mill receives exactly its ordered loads of each kind of wood, from the forests ordered.
 - Every tour has a trailer from its own yard that carries all of its loads, and is back at that yard
   within the shift.
-- A tour of two or three loads runs empty less than any separate trips for them, from any yards.
-- The old plan sends each order's loads one at a time on the truck that Python chose, and the new
-  plan never drives farther empty than that.
+- A tour of two or three loads runs empty less than any separate trips for them: from its own yard
+  if the week has trucks, and otherwise from any yards.
+- The old plan sends each order's loads one at a time on the truck that Python chose. Without
+  trucks, the new plan never drives farther empty than that.
 - No useful circuit is missed. If a tour of two or three loads would save empty driving, the list of
   circuits has those loads, or two of them, down as saving at least as much. Choosing from that list
   isn't proved.
+
+**The shifts,** in a week with trucks. These hold because they're checked on every run, as below.
+- Every tour is on exactly one shift, of a truck that its yard has and on one of the week's days.
+- No truck works two shifts in a day, or past the end of one.
+- No two of a yard's shifts are short enough to join into one.
 
 **What's printed**
 - A tour's timetable has a row for each leg, in order, with the right places, time, distance and
@@ -83,7 +126,7 @@ is in it twice.
   load and unload.
 - Each tour is listed once, under its own yard. These figures are right: each yard's number of
   tours, a tour's empty distance and that of its separate trips, each mill's ordered and delivered
-  loads, and both plans' tours, hours and distances.
+  loads, both plans' tours, hours and distances, and when a shift's tours start and it ends.
 - No part of a plan is printed until all of it is ready.
 
 The proofs stop at those rows and figures. Writing a distance as text, and putting each row and
@@ -92,6 +135,8 @@ figure in its place on the page, are only tested.
 **A refusal**
 - A week is refused as undeliverable exactly when its road times pass the checks below and it has an
   order that no tour could deliver, from any yard and with any number of other loads.
+- Such an order is what's reported even if the trucks are too few as well, and a week without trucks
+  is never refused for want of them.
 - There's a message for each such order and for no other, and its reason is true. Wording the
   reason and writing the messages out are only tested.
 
@@ -107,6 +152,9 @@ The proofs rest on these checks. If one fails, the program stops and prints no p
 - **The search's choice** (a panic, as it would be a bug). Each chosen circuit can be driven and
   saves something, together they carry no more than was ordered, and the plan saves just what the
   search reckoned.
+- **The search's schedule for the trucks** (a panic too). Each tour can be driven from its yard, and
+  saves something if it combines loads. Together they carry just what was ordered, the shifts keep
+  the rules above, and the plan doesn't beat the search's own limit on what's possible.
 
 ## What's only tested
 - That the road times are those of the quickest routes, against two other algorithms. Times or
@@ -114,6 +162,12 @@ The proofs rest on these checks. If one fails, the program stops and prints no p
 - That the choice is the best, the last line's figure, and that each circuit of `--circuits` can be
   driven and saves what it says. Small weeks are compared with an exhaustive search, also on road
   times that differ with the direction.
+- With trucks: that "too few trucks" is never said of a week that they could deliver, that the extra
+  trucks are enough, that up to 10 loads get the best plan, and the last line's figure. Weeks of up
+  to 24 loads and two yards are compared with an exhaustive search, and refused weeks of up to 200
+  orders are planned again with the extra trucks.
+- That yards with a shift for each tour that they'd get without trucks drive no farther empty.
+- The order and numbers of tours and shifts, a yard's count of shifts, and taking the first trailer.
 - Refusing a mistaken week, and that a good one isn't refused as bad input or a failure of Python.
 - The layout, and the saving and its percentage. A separate checker goes through every printed line
   of weeks with up to 500 orders.
