@@ -94,8 +94,8 @@ are for made-up weeks with 8 yards, some of them full.
 | Orders | A plan | A refusal |
 |-|-|-|
 | 200 | 2 to 20 s | 1 to 30 s |
-| 500, spread over 200 km | 5 to 10 s | 20 to 45 s |
-| 500, in one district | 1 to 1½ minutes, 1 GB | 3 minutes |
+| 500, spread over 200 km | About 10 s | 20 s to 1 minute |
+| 500, in one district | 80 s, 1 GB | 5 minutes |
 
 ## What's proved
 These hold for every week, given what the JSON library read and the road times that Python returned.
