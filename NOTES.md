@@ -1,12 +1,7 @@
 # Notes
 
 ## Open questions
-- **Could trucks "deliver" a week on tours that the rules forbid?** Taken as no. A tour of four
-  loads, or a shared one that's quicker but saves no empty driving, might fit where nothing else
-  does. Such a week still has "too few trucks".
-- **Which trailer is "first listed"?** Taken as the first in the yard's own list, as without trucks.
-- **What if the extra trucks take a yard past 1,000?** They're named all the same, though a week
-  can't give that many.
+None.
 
 ## Rules that must always hold
 1. Every mill receives exactly the loads that it ordered of each kind of wood, from the forests
@@ -24,9 +19,12 @@
 8. What's printed is the plan: each tour once, with legs that a driver can follow, and true totals.
 9. With trucks, every tour is on exactly one shift of one of its yard's trucks. No truck works two
    shifts in a day or past the end of one, and no two of a yard's shifts could be joined into one.
+   Both of those count the turnarounds between tours, and a join needs one more.
 10. "Too few trucks" is never said of a week that they could deliver. A week of up to 10 loads gets
     the best plan that fits, or else those words.
 11. The extra trucks that a refusal names are enough.
+12. Each later tour of a truck's day leaves exactly the turnaround after the one before it is home.
+13. A week with no turnaround, or one of 0, gets the same answer as before there were turnarounds.
 
 ## Other rules
 - An order names its forest, and is never supplied from another. A week has a few hundred orders at
@@ -41,14 +39,20 @@
   integers.
 - A tour may take exactly the whole shift. It keeps one trailer, and carries one load at a time.
 - A tour may take two or three loads of the same order.
+- A tour that the rules forbid is no way to deliver a week. One of four loads, or a shared one that
+  saves time or a turnaround but no empty driving, might fit where nothing else does. Such a week
+  still has "too few trucks".
+- A turnaround may be longer than the shift, and each truck then drives one tour a day. Even a tour
+  that takes no time needs one before the next.
 - Three loads make a circuit only if that beats every way of splitting them up. `--circuits` lists
   each set of loads once, in its best sequence, with the greatest saving first. A plan for trucks
   may use other tours and sequences too, as they may be quicker or suit a yard that has room.
-- `--circuits` ignores the trucks, but still refuses a week that gives them wrongly or only in part.
-  A null for `days` or `trucks` is bad input.
+- `--circuits` ignores the trucks and the turnaround, but still refuses a week that gives them
+  wrongly or only in part. A null for `days`, `trucks` or `turnaround_minutes` is bad input.
 - The old plan uses the yard with the quickest trip, and the new plan the one with the least empty
   driving, so a saving can come from a change of yard alone. A tie goes to the yard and trailer
-  listed first. With trucks, the new plan's ties between yards may go any way.
+  listed first, which for a trailer is in the yard's own list. With trucks, the new plan's ties
+  between yards may go any way.
 - An order for no loads is ignored. Two orders with the same mill, wood and forest are refused, as
   are a repeated yard or trailer and an unknown field. Names have to match exactly.
 - One route that's out of range fails the whole week, even if no tour would have used it.
