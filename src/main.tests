@@ -212,6 +212,26 @@ test "the other examples with trucks are refused" with scenarios {
   })
 }
 
+fn with_turnaround(week: Str, minutes: Int) -> Text {
+  week.replace(`"shift_minutes"`, "\"turnaround_minutes\": {minutes}, \"shift_minutes\"")
+}
+
+test "a turnaround that's given wrongly ends with 2, with or without --circuits" with scenarios {
+  with_trucks = truck_example("two-trailers.json")
+  without = with_trucks.replace(`"days": 5,`, "").replace(`, "trucks": 2`, "")
+  out_of_range = `"turnaround_minutes": must be 0 to 10080`
+  (week, minutes, message) = each(
+    (with_trucks, -5, out_of_range),
+    (with_trucks, 10_081, out_of_range),
+    (without, 20, "the field turnaround_minutes is only for a week with days and trucks"),
+  )
+
+  with_tool(() => {
+    expect run_command(each("-", "--circuits -"), input: with_turnaround(week, minutes))
+      == CommandResult { exit_code: 2, stderr: "loaded-both-ways: {message}\n" }
+  })
+}
+
 test "a week with trucks and no orders needs no shifts" {
   var week = samples.with_trucks(samples.two_valleys(), 7, [1000, 0])
   week.orders = []

@@ -21,12 +21,14 @@ pub data Order { mill: Name, wood: Name, forest: Name, loads: Loads }
 pub data Trailer { name: Name, carries: List<Name> }
 pub data Yard { name: Name, trailers: List<Name>, trucks: Trucks? = none }
 
-// A week gives its days and every yard's trucks, or else none of them.
+// A week gives its days and every yard's trucks, or else none of them. Only one that does may give
+// a turnaround.
 pub data Week {
   days: Days? = none,
   shift_minutes: Minutes,
   loading_minutes: Minutes,
   unloading_minutes: Minutes,
+  turnaround_minutes: Minutes? = none,
   trailers: List<Trailer>,
   yards: List<Yard>,
   roads: List<Road>,
@@ -59,6 +61,8 @@ pub fn Week.read(source: [u8]) -> Week {
     every yard in result.yards { (yard.trucks is none) == (result.days is none) }
   }
 
+  claim if succeeds and result.days is none { result.turnaround_minutes is none }
+
   // Nothing else is left out or changed.
   claim if succeeds {
     json.decode_strict<Week>(source) returns written
@@ -68,7 +72,11 @@ pub fn Week.read(source: [u8]) -> Week {
   var week = json.decode_strict<Week>(source) catch e { fail InvalidWeek { mistakes: ["{e}"] } }
   week.orders.retain(order => order.loads > 0)
 
-  mistakes = week.repeated_entries() + week.unknown_names() + week.missing_fields()
+  var mistakes = week.repeated_entries() + week.unknown_names() + week.missing_fields()
+  if week.turnaround_minutes is not none and week.days is none {
+    mistakes.push("the field turnaround_minutes is only for a week with days and trucks")
+  }
+
   if not mistakes.is_empty() { fail InvalidWeek { mistakes } }
   week
 }

@@ -75,3 +75,25 @@ test "a week that gives only some of its days and trucks is told which are missi
   expect mistakes_after(`"trailers": ["`, `"trucks": 2, "trailers": ["`)
     == ["the week is missing the field days"]
 }
+
+// Returns what's wrong with the sample week once it has days, trucks and this turnaround.
+fn mistakes_with_turnaround(value: Str) -> List<Text> {
+  source = samples.two_valleys_json()
+    .replace(`"shift_minutes"`, `"days": 5, "turnaround_minutes": ` + value + `, "shift_minutes"`)
+    .replace(`"trailers": ["`, `"trucks": 2, "trailers": ["`)
+  _ = Week.read(source) catch e { return e.mistakes }
+  []
+}
+
+test "a turnaround is a whole number from 0 to 10,080" {
+  expect mistakes_with_turnaround(each("0", "20", "10080")).is_empty()
+
+  mistakes = mistakes_with_turnaround(each("-5", "10081", "2.5", "null", `"20"`, "true", "[]"))
+  expect mistakes.size == 1 and mistakes[0].contains("turnaround_minutes")
+}
+
+test "a week without trucks can't give a turnaround, even of 0" {
+  field = each(`"turnaround_minutes": 0`, `"turnaround_minutes": 20`)
+  expect mistakes_after(`"shift_minutes"`, field + `, "shift_minutes"`)
+    == ["the field turnaround_minutes is only for a week with days and trucks"]
+}
