@@ -1,6 +1,6 @@
 // Groups and adds up a plan's tours for the report, so that report.stet only has to lay them out.
 import ./plan { Delivery, Plan, Run, ordered, received, total_empty }
-import ./roster { Shift, are_run_minutes, length_of }
+import ./roster { Shift, are_run_minutes, length_of, minutes_of, turnaround_of }
 import ./tours { MeasuredTour, Region, Tour, loaded_distance, tour_minutes }
 import ./trips { is_best_trip }
 import ./week { Km, Name, has_no_repeats }
@@ -57,10 +57,28 @@ pub fn empty_if_separate(region: Region, tour: Tour) -> Km {
 pub fn shift_times(plan: Plan, minutes: [Int], shift: Shift) -> List<Int> {
   proved require are_run_minutes(plan, minutes)
   claim result.size == shift.tours.size + 1
-  claim every at, time in result { time == length_of(plan, shift.tours[..at]) }
 
-  var times: List<Int> = [0]
-  for at, tour in shift.tours { times.push(times[at] + minutes[tour]) }
+  // The first tour leaves at once, and each later one just the turnaround after the last is home.
+  claim result[0] == 0
+  claim every at in 1..shift.tours.size {
+    result[at] == result[at - 1] + minutes_of(plan, shift.tours[at - 1]) + turnaround_of(plan)
+  }
+
+  // The day ends as its last tour does, and that's the length that has to fit the shift.
+  claim if shift.tours.last() is some(tour) {
+    result[shift.tours.size] == result[shift.tours.size - 1] + minutes_of(plan, tour)
+  }
+
+  claim result[shift.tours.size] == length_of(plan, shift.tours)
+
+  var times = List<Int>(), now = 0
+  for at, tour in shift.tours {
+    if at > 0 { now += plan.region.week.turnaround() }
+    times.push(now)
+    now += minutes[tour]
+  }
+
+  times.push(now)
   times
 }
 

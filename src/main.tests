@@ -192,7 +192,17 @@ fn truck_example(name: Str) -> Text {
 }
 
 test "each example with trucks gets the plan that's kept beside it" with scenarios {
-  name = each("shared-work", "two-trailers", "tight-packing", "near-yard-full", "no-trucks-nearby")
+  name = each(
+    "shared-work",
+    "two-trailers",
+    "tight-packing",
+    "near-yard-full",
+    "no-trucks-nearby",
+    "turnaround",
+    "turnaround-longest-first",
+    "turnaround-two-yards",
+  )
+
   with_tool(() => {
     expect run_command("-", input: truck_example("{name}.json"))
       == CommandResult { stdout: truck_example("{name}.txt") }
@@ -230,6 +240,68 @@ test "a turnaround that's given wrongly ends with 2, with or without --circuits"
     expect run_command(each("-", "--circuits -"), input: with_turnaround(week, minutes))
       == CommandResult { exit_code: 2, stderr: "loaded-both-ways: {message}\n" }
   })
+}
+
+test "a turnaround of 0 is the same as none" with scenarios {
+  name = each("shared-work", "two-trailers", "tight-packing", "near-yard-full", "no-trucks-nearby")
+  with_tool(() => {
+    expect run_command("-", input: with_turnaround(truck_example("{name}.json"), 0))
+      == CommandResult { stdout: truck_example("{name}.txt") }
+  })
+}
+
+test "--circuits ignores the turnaround" with scenarios {
+  with_tool(() => {
+    input = truck_example("turnaround-two-yards.json").replace(
+      `"turnaround_minutes": 25`,
+      each(`"turnaround_minutes": 25`, `"turnaround_minutes": 10080`),
+    )
+    expect run_command("--circuits -", input: input) == CommandResult {
+      stdout: "Saves 210.0 km: sawlogs from Pine Ridge to East Sawmill, "
+        + "then pulpwood from Spruce Lake to West Pulp\n",
+    }
+  })
+}
+
+fn shift_lines(week: Week) -> List<Text> {
+  output_for(week).lines().filter(line => line.starts_with("  Truck")).map(line => "{line.trim()}")
+}
+
+// The two tours take 5:50 of a shift of 10:00.
+test "tours share a day only if the turnaround fits between them" {
+  var week = Week.read(truck_example("two-trailers.json"))
+  week.turnaround_minutes = 250
+  expect shift_lines(week) == ["Truck 1, day 1: tour 1 at 0:00, tour 2 at 7:30, home at 10:00"]
+
+  week.turnaround_minutes = each(251, 10_080)
+  expect shift_lines(week) == [
+    "Truck 1, day 1: tour 1 at 0:00, home at 3:20",
+    "Truck 1, day 2: tour 2 at 0:00, home at 2:30",
+  ]
+}
+
+test "a turnaround can leave too few trucks" {
+  expect output_for(
+    Week.read(with_turnaround(truck_example("tight-packing.json"), 1))
+  ) fails Failure {
+    problem: :no_plan,
+    messages: ["too few trucks: 1 more truck at Millside would be enough"],
+  }
+}
+
+test "even tours that take no time are a turnaround apart" {
+  var week = Week.read(with_turnaround(truck_example("too-few-trucks.json"), 100))
+  (week.loading_minutes, week.unloading_minutes) = (0, 0)
+  week.orders = [Order { mill: "Millside", wood: "sawlogs", forest: "Millside", loads: 14 }]
+  lines = shift_lines(week)
+  expect lines.size == 2
+  expect lines.all(line => line.ends_with("tour 1 at 8:20, tour 1 at 10:00, home at 10:00"))
+
+  week.orders[0].loads = 15
+  expect output_for(week) fails Failure {
+    problem: :no_plan,
+    messages: ["too few trucks: 1 more truck at Millside would be enough"],
+  }
 }
 
 test "a week with trucks and no orders needs no shifts" {

@@ -136,5 +136,6 @@ test "yards with a shift for each tour that they'd get drive no farther empty" (
   })
 
   region.week = samples.with_trucks(region.week, 1, trucks)
+  region.week.turnaround_minutes = each(none, 10_080)
   expect compare(region).new_plan.empty() <= empty
 }

@@ -4,7 +4,7 @@ import ./plan { Plan }
 import ./tours { tour_minutes }
 import ./week { Days, Week, Yard }
 
-// One truck's day. It drives these tours back to back, and each is a position in the plan's runs.
+// One truck's day. It drives these tours in turn, and each is a position in the plan's runs.
 pub data Shift { truck: Int, day: Int, tours: List<Size> }
 
 // Each yard's shifts, in the order of the week's yards.
@@ -46,18 +46,19 @@ spec fn have_trucks(week: Week, yard: Yard, shifts: [Shift]) -> Bool {
 spec fn are_well_filled(plan: Plan, shifts: [Shift]) -> Bool {
   every at, shift in shifts {
     length_of(plan, shift.tours) <= plan.region.week.shift_minutes and every earlier in 0..at {
-      length_of(plan, shifts[earlier].tours) + length_of(plan, shift.tours)
-        > plan.region.week.shift_minutes
+      length_of(plan, shifts[earlier].tours + shift.tours) > plan.region.week.shift_minutes
     }
   }
 }
 
-// The minutes that these tours take back to back.
+// The minutes that these tours take, with a turnaround between each and the next.
 pub spec fn length_of(plan: Plan, tours: [Size]) -> Int {
-  tours.sum(tour => minutes_of(plan, tour))
+  tours.sum(tour => minutes_of(plan, tour)) + max(tours.size - 1, 0) * turnaround_of(plan)
 }
 
-spec fn minutes_of(plan: Plan, tour: Int) -> Int {
+pub spec fn turnaround_of(plan: Plan) -> Int { plan.region.week.turnaround_minutes else 0 }
+
+pub spec fn minutes_of(plan: Plan, tour: Int) -> Int {
   if plan.runs.get(tour) is some(run) { tour_minutes(plan.region, run.tour) } else { 0 }
 }
 
@@ -125,6 +126,7 @@ fn check_lengths(plan: Plan, minutes: [Int], shifts: [Shift]) {
   claim are_well_filled(plan, shifts)
 
   limit = plan.region.week.shift_minutes
+  turnaround = plan.region.week.turnaround()
   var shortest: Int? = none
   for done, shift in shifts {
     invariant are_well_filled(plan, shifts[..done])
@@ -132,9 +134,13 @@ fn check_lengths(plan: Plan, minutes: [Int], shifts: [Shift]) {
       shortest is some(least) and least <= length_of(plan, shifts[at].tours)
     }
 
-    length = shift.tours.sum(tour => minutes[tour])
+    if shift.tours.is_empty() { panic("a shift has no tours") }
+    length = shift.tours.sum(tour => minutes[tour]) + (shift.tours.size - 1) * turnaround
     if length > limit { panic("a shift is too long") }
-    if shortest is some(other) and other + length <= limit { panic("two shifts could be one") }
+    if shortest is some(other) and other + turnaround + length <= limit {
+      panic("two shifts could be one")
+    }
+
     shortest = min(length, shortest else length)
   }
 }

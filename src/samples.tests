@@ -102,7 +102,8 @@ pub fn lopsided_region(seed: Int, order_count: Size, most_loads: Int) -> Region 
   region
 }
 
-// Either kind of week, with about as many shifts as it needs: often just enough, or too few.
+// Either kind of week, with about as many shifts as it needs: often just enough, or too few. A
+// test tries it without a turnaround and with one, which is mostly short but may outlast the shift.
 pub fn fleet_region(seed: Int, order_count: Size, most_loads: Int, is_lopsided: Bool) -> Region {
   var rng = random.new(seed + 1)
   var region = if is_lopsided {
@@ -115,6 +116,11 @@ pub fn fleet_region(seed: Int, order_count: Size, most_loads: Int, is_lopsided: 
   most_trucks = min(region.week.orders.sum(order => Int(order.loads)).ceil_div(2 * days), 1000)
   trucks = [rng.between(0, most_trucks), rng.between(0, most_trucks)]
   region.week = with_trucks(region.week, days, trucks)
+  if each(false, true) {
+    longest = region.week.shift_minutes / [16, 8, 4, 1][rng.below(4)]
+    region.week.turnaround_minutes = min(1 + rng.below(2 * longest + 1), 10_080)
+  }
+
   region
 }
 

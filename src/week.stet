@@ -101,6 +101,9 @@ pub fn Week.shifts(self) -> List<Int> {
   @yards.map(yard => days * (yard.trucks else panic("every yard has trucks")))
 }
 
+// How long a truck waits at its yard between two tours of a day.
+pub fn Week.turnaround(self) -> Minutes { @turnaround_minutes else 0 }
+
 pub fn Order.haul(self) -> Haul { Haul { wood: @wood, forest: @forest, mill: @mill } }
 
 pub fn Haul.description(self) -> Text { "{@wood} from {@forest} to {@mill}" }

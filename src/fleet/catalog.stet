@@ -2,13 +2,18 @@
 //
 // There are too many to list, so this keeps tables to work them out from. As in circuits.stet, an
 // order's position stands for its haul, and distances are in tenths of a kilometre.
+//
+// Here and throughout the search, a tour's minutes include the turnaround after it. A day's last
+// tour needs none, so the shift is one turnaround longer too. Tours then fit a shift exactly when
+// their minutes add up to no more than its own.
 import ../tours { Region, Tour }
 import ../week { Order, Yard }
 
 // A tour that takes a load of each of these orders in turn.
 pub data Candidate { orders: List<Size>, minutes: Int, empty: Int }
 
-// An empty drive. If it's to a forest, its minutes go on until that load has been unloaded.
+// An empty drive. If it's to a forest, its minutes go on until that load has been unloaded, and if
+// it's home, until the truck may leave again.
 pub data Stage { minutes: Int, empty: Int }
 
 // Each of these has an entry for each order.
@@ -28,7 +33,7 @@ pub data Catalog {
 pub fn Catalog.new(region: Region) -> Catalog {
   orders = region.week.orders
   Catalog {
-    shift_minutes: region.week.shift_minutes,
+    shift_minutes: region.week.shift_minutes + region.week.turnaround(),
     days: region.week.days else panic("only a week with trucks has a catalog"),
     links: orders.map(from => orders.map(to => through_haul(region, from.mill, to))),
     yards: region.week.yards.map(yard => yard_tables(region, yard)),
@@ -39,7 +44,7 @@ fn yard_tables(region: Region, yard: Yard) -> YardTables {
   orders = region.week.orders
   YardTables {
     outward: orders.map(order => through_haul(region, yard.name, order)),
-    homeward: orders.map(order => drive(region, order.mill, yard.name)),
+    homeward: orders.map(order => through_turnaround(region, order.mill, yard)),
     trailers: yard.trailers.map(trailer => orders.map(order => {
       region.empty_if_drivable(Tour { yard: yard.name, trailer, hauls: [order.haul()] }) is not none
     })),
@@ -51,6 +56,12 @@ fn through_haul(region: Region, from: Str, order: Order) -> Stage {
   stage.minutes += region.week.loading_minutes
     + drive(region, order.forest, order.mill).minutes
     + region.week.unloading_minutes
+  stage
+}
+
+fn through_turnaround(region: Region, from: Str, yard: Yard) -> Stage {
+  var stage = drive(region, from, yard.name)
+  stage.minutes += region.week.turnaround()
   stage
 }
 

@@ -10,7 +10,8 @@ test "a tour is in the catalog exactly when a plan may use it" (seed: u32, is_lo
       if region.tour_from(yard, hauls) is some(found)
           and (orders.size == 1 or found.empty < region.separate_empty(found.tour)) {
         minutes = region.itinerary(found.tour)?.minutes else panic("it can be driven")
-        expected = Candidate { orders, minutes, empty: found.empty.units }
+        turnaround = region.week.turnaround_minutes else 0
+        expected = Candidate { orders, minutes: minutes + turnaround, empty: found.empty.units }
       }
 
       expect catalog.tour(at, orders) == expected

@@ -59,7 +59,8 @@ fn shifts_from(region: Region, yard: Yard) -> Map<List<Int>, Int> {
   while open.pop() is some(shift) {
     least[shift.loads] = min(shift.empty, least.get(shift.loads) else shift.empty)
     for tour in tours {
-      minutes = shift.minutes + tour.minutes
+      wait = if shift == idle { 0 } else { region.week.turnaround_minutes else 0 }
+      minutes = shift.minutes + wait + tour.minutes
       if minutes > region.week.shift_minutes { continue }
       loads = together(region, shift.loads, tour.loads) else continue
       longer = Work { loads, minutes, empty: shift.empty + tour.empty }
