@@ -16,6 +16,7 @@ carries = {trailer["name"]: trailer["carries"] for trailer in week["trailers"]}
 yards = {yard["name"]: yard["trailers"] for yard in week["yards"]}
 loading, unloading = week["loading_minutes"], week["unloading_minutes"]
 days = week.get("days")
+turnaround = week.get("turnaround_minutes", 0)
 trucks = {yard["name"]: yard.get("trucks") for yard in week["yards"]}
 numbers = itertools.count(1)
 
@@ -107,14 +108,15 @@ def check_shifts(yard, lines, tours):
     for at, line in enumerate(lines):
         listed = [int(number) for number in re.findall(r"tour (\d+) at", line)]
         assert listed and listed == sorted(listed)
-        starts = list(itertools.accumulate((tours[number][1] for number in listed), initial=0))
+        starts = list(itertools.accumulate((tours[number][1] + turnaround for number in listed[:-1]), initial=0))
+        home = starts[-1] + tours[listed[-1]][1]
         legs = "".join(f"tour {number} at {clock(start)}, " for number, start in zip(listed, starts))
-        assert line == f"  Truck {at // days + 1}, day {at % days + 1}: {legs}home at {clock(starts[-1])}"
+        assert line == f"  Truck {at // days + 1}, day {at % days + 1}: {legs}home at {clock(home)}"
         driven.update(listed)
-        lengths.append(starts[-1])
+        lengths.append(home)
     assert driven == {number: times for number, (times, _) in tours.items()}
     assert all(length <= week["shift_minutes"] for length in lengths)
-    assert len(lengths) < 2 or lengths[-1] + lengths[-2] > week["shift_minutes"]
+    assert len(lengths) < 2 or lengths[-1] + turnaround + lengths[-2] > week["shift_minutes"]
     for longest_first in [lengths, [minutes for _, minutes in tours.values()]]:
         assert longest_first == sorted(longest_first, reverse=True)
 

@@ -1,4 +1,4 @@
-"""Prints a made-up week: python3 make_week.py SEED ORDERS MOST_LOADS [DAYS TRUCKS_PER_YARD]"""
+"""Prints a made-up week: python3 make_week.py SEED ORDERS MOST_LOADS [DAYS TRUCKS_PER_YARD [TURNAROUND]]"""
 import json
 import math
 import random
@@ -45,12 +45,14 @@ hauls = [
     if math.dist(spots[mill], spots[forest]) < 140
 ]
 days, trucks = ({"days": fleet[0]}, {"trucks": fleet[1]}) if fleet else ({}, {})
+turnaround = {"turnaround_minutes": fleet[2]} if len(fleet) > 2 else {}
 json.dump(
     {
         **days,
         "shift_minutes": 840,
         "loading_minutes": 30,
         "unloading_minutes": 20,
+        **turnaround,
         "trailers": [
             {"name": "bunk", "carries": ["sawlogs", "veneer", "pulpwood"]},
             {"name": "chip van", "carries": ["chips"]},
