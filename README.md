@@ -49,14 +49,16 @@ refused. It also exits with 2 if tmp/main.foreign is missing, and quietly with 1
 stops early, as `| head` does.
 
 ## The week
-A week is a JSON file, or `-` for standard input. Every field is required, but for `days` and
-`trucks`. A week gives its days and every yard's trucks, or else none of them.
+A week is a JSON file, or `-` for standard input. Every field is required, but for `days`,
+`trucks` and `turnaround_minutes`. A week gives its days and every yard's trucks, or else none of
+them. Only one that does may give a turnaround.
 
 | Field | What it holds |
 |-|-|
 | `days` | The days that each truck can work, from 1 to 7 |
 | `shift_minutes` | The longest that a tour or a shift may take, up to 10,080 |
 | `loading_minutes`, `unloading_minutes` | The time for each load, up to 10,080 |
+| `turnaround_minutes` | The wait between a truck's tours, up to 10,080. It's 0 if it's left out |
 | `trailers` | Each one's `name`, and the kinds of wood that it `carries` |
 | `yards` | Each one's `name`, the names of its `trailers`, and its `trucks` (0 to 1,000) |
 | `roads` | `from`, `to`, `km` (up to 40,000, to one decimal place) and `kmh` (1 to 200) |
@@ -65,18 +67,23 @@ A week is a JSON file, or `-` for standard input. Every field is required, but f
 Roads go both ways, and may end at junctions. Each yard, forest and mill has to be the end of one.
 
 ## With trucks
-A truck works one shift a day from its own yard. It may drive several tours back to back, and change
-trailers between them. The tours are numbered, and each yard's shifts follow them, as in
-examples/trucks/two-trailers.txt:
+A truck works one shift a day from its own yard. It may drive several tours, and change trailers
+between them. The tours are numbered, and each yard's shifts follow them, with the longest first.
+This is from examples/trucks/turnaround.txt:
 
     From Westby: 2 tours, 1 of 10 shifts
 
       Tour 1: 1 × chip van, 1 load, 75.0 km empty
     …
-      Truck 1, day 1: tour 1 at 0:00, tour 2 at 3:20, home at 5:50
+      Truck 1, day 1: tour 1 at 0:00, tour 2 at 3:40, home at 6:10
+
+Tour 1 is home at 3:20, and this week's turnaround is 20 minutes. A truck waits that long before
+each later tour of its day, whether or not it changes trailers, but not before the first or after
+the last. The wait counts toward the shift, but isn't in a tour's timetable or either plan's Hours.
 
 A nearer yard may be full, so a combined tour only has to beat separate trips from its own yard, and
-the new plan may drive farther empty than the old one. `--circuits` ignores the trucks.
+the new plan may drive farther empty than the old one. `--circuits` ignores the trucks and the
+turnaround.
 
 A week of up to 10 loads gets the best plan that fits. For more, the search may stop early. If it
 has no plan, it prints one of these, and the week is planned once it has the trucks that are named.
@@ -101,7 +108,8 @@ are for made-up weeks with 8 yards, some of them full.
 These hold for every week, given what the JSON library read and the road times that Python returned.
 
 **The week.** It's read as written, less any orders for no loads, and no trailer, yard or order
-is in it twice. It has its days and every yard's trucks, or none of them.
+is in it twice. It has its days and every yard's trucks, or none of them, and it has no turnaround
+without them.
 
 **The plan**
 - Every mill receives exactly its ordered loads of each kind of wood, from the forests ordered.
@@ -117,8 +125,8 @@ is in it twice. It has its days and every yard's trucks, or none of them.
 
 **The shifts,** in a week with trucks. These hold because they're checked on every run, as below.
 - Every tour is on exactly one shift, of a truck that its yard has and on one of the week's days.
-- No truck works two shifts in a day, or past the end of one.
-- No two of a yard's shifts are short enough to join into one.
+- No truck works two shifts in a day, or past the end of one, counting its turnarounds.
+- No two of a yard's shifts are short enough to join into one, with a turnaround between them.
 
 **What's printed**
 - A tour's timetable has a row for each leg, in order, with the right places, time, distance and
@@ -126,7 +134,9 @@ is in it twice. It has its days and every yard's trucks, or none of them.
   load and unload.
 - Each tour is listed once, under its own yard. These figures are right: each yard's number of
   tours, a tour's empty distance and that of its separate trips, each mill's ordered and delivered
-  loads, both plans' tours, hours and distances, and when a shift's tours start and it ends.
+  loads, and both plans' tours, hours and distances.
+- A shift's first tour leaves at 0:00, and each later one exactly the turnaround after the one
+  before it is home. The shift ends when its last tour does.
 - No part of a plan is printed until all of it is ready.
 
 The proofs stop at those rows and figures. Writing a distance as text, and putting each row and
@@ -164,8 +174,10 @@ The proofs rest on these checks. If one fails, the program stops and prints no p
   times that differ with the direction.
 - With trucks: that "too few trucks" is never said of a week that they could deliver, that the extra
   trucks are enough, that up to 10 loads get the best plan, and the last line's figure. Weeks of up
-  to 24 loads and two yards are compared with an exhaustive search, and refused weeks of up to 200
-  orders are planned again with the extra trucks.
+  to 24 loads and two yards are compared with an exhaustive search, with and without a turnaround.
+  Refused weeks are planned again with the extra trucks: small ones both ways, and those of up to
+  200 orders without a turnaround.
+- That a turnaround of 0 gives the same plan as none, and that `--circuits` ignores a turnaround.
 - That yards with a shift for each tour that they'd get without trucks drive no farther empty.
 - The order and numbers of tours and shifts, a yard's count of shifts, and taking the first trailer.
 - Refusing a mistaken week, and that a good one isn't refused as bad input or a failure of Python.
