@@ -106,10 +106,13 @@ are for made-up weeks with 8 yards, some of them full.
 
 ## What's proved
 These hold for every week, given what the JSON library read and the road times that Python returned.
+The search that chooses the tours and shifts isn't proved. Its answer is checked on every run, so a
+plan that breaks these rules is never printed. That it gives an answer at all, and doesn't crash or
+run for ever, is only tested.
 
-**The week.** It's read as written, less any orders for no loads, and no trailer, yard or order
-is in it twice. It has its days and every yard's trucks, or none of them, and it has no turnaround
-without them.
+**The week.** It's read as written, less any orders for no loads. It's refused if it lists a
+trailer, yard or order twice, gives only some of its days and trucks, or gives a turnaround without
+them.
 
 **The plan**
 - Every mill receives exactly its ordered loads of each kind of wood, from the forests ordered.
@@ -119,16 +122,16 @@ without them.
   if the week has trucks, and otherwise from any yards.
 - The old plan sends each order's loads one at a time on the truck that Python chose. Without
   trucks, the new plan never drives farther empty than that.
-- No useful circuit is missed. If a tour of two or three loads would save empty driving, the list of
-  circuits has those loads, or two of them, down as saving at least as much. Choosing from that list
-  isn't proved.
+- Without trucks, no useful circuit is missed. If two or three loads could save empty driving on one
+  tour, the list that the plan is chosen from has them, or two of them, as saving at least as much.
+  With trucks, a plan may need tours that aren't on that list, and finding those is only tested.
 
-**The shifts,** in a week with trucks. These hold because they're checked on every run, as below.
+**The shifts,** in a week with trucks
 - Every tour is on exactly one shift, of a truck that its yard has and on one of the week's days.
 - No truck works two shifts in a day, or past the end of one, counting its turnarounds.
 - No two of a yard's shifts are short enough to join into one, with a turnaround between them.
 
-**What's printed**
+**The rows and figures to be printed**
 - A tour's timetable has a row for each leg, in order, with the right places, time, distance and
   wood, and then the time home. Each leg starts where the last one ended, and leaves time to drive,
   load and unload.
@@ -139,12 +142,12 @@ without them.
   before it is home. The shift ends when its last tour does.
 - No part of a plan is printed until all of it is ready.
 
-The proofs stop at those rows and figures. Writing a distance as text, and putting each row and
-figure in its place on the page, are only tested.
+The proofs stop short of the page. It's only tested that every tour, shift and figure is then
+written out correctly and in its place, and that `--circuits` prints the whole list.
 
 **A refusal**
-- A week is refused as undeliverable exactly when its road times pass the checks below and it has an
-  order that no tour could deliver, from any yard and with any number of other loads.
+- Once its road times pass the checks below, a week is refused as undeliverable exactly when it has
+  an order that no tour could deliver, from any yard and with any number of other loads.
 - Such an order is what's reported even if the trucks are too few as well, and a week without trucks
   is never refused for want of them.
 - There's a message for each such order and for no other, and its reason is true. Wording the
