@@ -65,3 +65,69 @@ README.md or NOTES.md already names the first three of these gaps.
 - **Refusing 200 orders in one district takes about a minute,** where README.md says 1 to 30 s. The
   week from `test/make_week.py 3 200 30 1 0 15`, with its roads a tenth as long and 100 trucks at
   each of the first two yards, took 62 s. The ticket for trucks asked for under a minute.
+
+## 2027-01-09, at 17c70e3
+This review looked where the one above didn't, and found one more bug. No printed plan broke any of
+the rules that must always hold. The code hasn't changed, so the two bugs above are still open.
+
+### What was tried
+- 3,000 weeks without trucks, of up to 16 orders or 600 loads, against an exhaustive search written
+  for this review. `--circuits` always listed just the right circuits and savings, in order. Every
+  plan was the best, though in 136 the last line allowed that another might save more.
+- About 1,200 weeks with trucks, of up to 200 orders, with uneven yards, turnarounds and shifts of 8
+  to 168 hours. Each plan went through test/check_plan.py, less its test of how near the plan is to
+  the best. The 381 refusals were tried again with the extra trucks, which were enough wherever
+  they kept a yard within 1,000. No week took over 25 s.
+- About 900 weeks with and without a yard that has no trucks, and 62 with a truck added at a time.
+- 400 weeks with very long roads or up to 1,000,000 loads an order, and a few with 200 yards or with
+  30 trailers of each kind.
+- A Python module that prints, reads its input, leaves a thread running, recurses or is interrupted.
+  Stray Python files in the current folder, `PYTHONPATH`, an empty environment, closed streams, a
+  moved or linked program, and names in other scripts.
+
+### Bugs
+**1. A week that fits with hours to spare is refused, or drives twice as far empty, if a nearer yard
+with no trucks is listed.** This prints a week of 12 loads, for one truck and a 12-hour shift:
+
+```python
+import json
+
+loads, days, shift = 12, 1, 720
+roads = [("Near", "A", 1), ("Far", "A", 20), ("A", "B", 2)]
+roads += [("AB"[i % 2], f"F{i}", 1 + i % 7) for i in range(loads)]
+print(json.dumps({
+    "days": days, "shift_minutes": shift, "loading_minutes": 15, "unloading_minutes": 10,
+    "trailers": [{"name": "bunk", "carries": ["logs"]}],
+    "yards": [{"name": "Near", "trailers": ["bunk"], "trucks": 0},
+              {"name": "Far", "trailers": ["bunk"], "trucks": 1}],
+    "roads": [{"from": a, "to": b, "km": km, "kmh": 60} for a, b, km in roads],
+    "orders": [{"mill": "BA"[i % 2], "wood": "logs", "forest": f"F{i}", "loads": 1}
+               for i in range(loads)],
+}))
+```
+
+- Right answer: Far's truck drives four tours of three loads, runs 211.0 km empty, and is home at
+  9:38. The program prints that plan if Near is left out of the yards, and a yard with no trucks
+  can't change which plans fit. README.md lets the search give up, but "mostly" when a plan "would
+  take nearly every minute of every shift", and this one leaves 2:22 of its only shift.
+- What it did: it exited with 1, and printed "found no plan that fits the trucks: 1 more truck at
+  Near would be enough". So the dispatcher is sent for a truck that isn't needed.
+- With more room it prints a plan, but a poor one. The last line does admit the gap.
+
+  | `loads, days, shift` | With Near listed | With Near left out |
+  |-|-|-|
+  | 12, 1, 780 | Refused | 211.0 km empty |
+  | 12, 1, 840, or a shift of 10,080 | 463.0 km empty | 211.0 km empty |
+  | 11, 1, 720 | 332.0 km empty | 204.0 km empty |
+  | 60, 5, 720 | 1,698.0 km empty | 1,074.0 km empty |
+
+- How often: 263 made-up weeks had short hauls and one or two loads an order. Each was planned, its
+  yards were given just the shifts that the plan used, and then a yard with no trucks was added. Of
+  the 107 with shifts of 12 or 14 hours, 2 were then refused and 24 drove over 5% farther empty. Of
+  the 156 with shifts of 24 hours or more, 17 were refused and 82 drove over 5% farther. It wasn't
+  seen in 364 similar weeks with plenty of trucks at the other yards.
+
+### For the owner to decide
+- **How far from the best may a plan be?** README.md sets no limit past 10 loads. The review above
+  saw 15% once, but the weeks under this review's bug drove up to 2.9 times as far empty as a plan
+  that fits.
