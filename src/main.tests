@@ -184,12 +184,22 @@ test "damaged input is planned or refused, and never crashes" (position: u16, ne
   }
 }
 
-const truck_examples = embed "../examples/trucks/"
+const examples = embed "../examples/"
 
-fn truck_example(name: Str) -> Text {
-  (_, contents) = truck_examples.first_where(file => file.0 == name) else panic("no such example")
+fn example(name: Str) -> Text {
+  (_, contents) = examples.first_where(file => file.0 == name) else panic("no such example")
   contents.utf8_lossy()
 }
+
+test "a tie goes to the yard listed first, but 0.2 km less empty still wins" with scenarios {
+  name = each("easton-first", "easton-farther")
+  with_tool(() => {
+    expect run_command("-", input: example("ties/{name}.json"))
+      == CommandResult { stdout: example("ties/{name}.txt") }
+  })
+}
+
+fn truck_example(name: Str) -> Text { example("trucks/{name}") }
 
 test "each example with trucks gets the plan that's kept beside it" with scenarios {
   name = each(
