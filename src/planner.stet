@@ -7,7 +7,7 @@ import ./old_planner
 import ./plan { Plan, is_out_and_back, total_empty }
 import ./road_times { RoadTimes, is_joined }
 import ./roster { Roster, is_roster_of }
-import ./tours { Region }
+import ./tours { Region, is_from_best_yard }
 import ./trips { has_undeliverable_order }
 import ./week { Km, Week, is_site }
 
@@ -51,7 +51,12 @@ pub fn compare(region: Region) -> Comparison {
     total_empty(result.new_plan.runs) <= total_empty(result.old_plan.runs)
   }
 
-  // With them, every tour is on a shift that its yard has.
+  // A dispatcher can prefer a yard by listing it first.
+  claim if succeeds and region.week.days is none {
+    every run in result.new_plan.runs { is_from_best_yard(region, run.tour) }
+  }
+
+  // With trucks, every tour is on a shift that its yard has.
   claim if succeeds { (result.roster is none) == (region.week.days is none) }
   claim if succeeds and result.roster is some(shifts) { is_roster_of(result.new_plan, shifts) }
 

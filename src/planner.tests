@@ -21,11 +21,15 @@ fn drive(region: Region, yard: Str, hauls: [Haul]) -> Int? {
   if minutes <= region.week.shift_minutes { empty } else { none }
 }
 
+fn carries(region: Region, name: Str, hauls: [Haul]) -> Bool {
+  region.week.trailers.any(trailer => {
+    trailer.name == name and hauls.all(haul => trailer.carries.has(haul.wood))
+  })
+}
+
 fn least_for_tour(region: Region, hauls: [Haul]) -> Int? {
-  woods = hauls.map(haul => haul.wood)
-  suitable = region.week.trailers.filter(trailer => woods.all(wood => trailer.carries.has(wood)))
   region.week.yards
-    .filter(yard => suitable.any(trailer => yard.trailers.has(trailer.name)))
+    .filter(yard => yard.trailers.any(name => carries(region, name, hauls)))
     .filter_map(yard => drive(region, yard.name, hauls))
     .min()
 }
@@ -84,6 +88,24 @@ test "so does one with road times that only keep the rule on detours" (seed: u32
   comparison = compare(region)
   expect comparison.new_plan.empty().units == least_empty(region)
   expect comparison.shortfall == 0
+}
+
+test "a tour goes to the first yard and trailer that drive its loads least empty" (seed: u32) {
+  region = small_region(seed, 6, 3)
+  for run in compare(region).new_plan.runs {
+    hauls = run.tour.hauls
+    var choices = List<(Int, Text, Text)>()
+    for yard in region.week.yards {
+      trailer = yard.trailers.first_where(name => carries(region, name, hauls)) else continue
+      for sequence in samples.sequences(hauls.size) {
+        if sequence.size < hauls.size or Set.of(sequence).size < hauls.size { continue }
+        empty = drive(region, yard.name, sequence.map(at => hauls[at])) else continue
+        choices.push((empty, yard.name, trailer))
+      }
+    }
+
+    expect choices.min_by(choice => choice.0) == (run.empty.units, run.tour.yard, run.tour.trailer)
+  }
 }
 
 test "where everything is in one place, nothing is combined" {

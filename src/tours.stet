@@ -34,6 +34,28 @@ pub spec fn is_drivable(region: Region, tour: Tour) -> Bool {
   has_suitable_trailer(region.week, tour) and is_home_within_shift(region, tour)
 }
 
+// No truck could take the tour's loads, in any sequence, with less empty driving, and none from a
+// yard that's listed earlier with as little.
+pub spec fn is_from_best_yard(region: Region, tour: Tour) -> Bool {
+  every other: Tour {
+    if is_permutation(other.hauls, tour.hauls) and is_drivable(region, other) {
+      is_as_good(region, tour, other)
+    }
+  }
+}
+
+pub spec fn is_as_good(region: Region, tour: Tour, other: Tour) -> Bool {
+  empty = empty_distance(region.times, tour)
+  empty < empty_distance(region.times, other)
+    or (empty == empty_distance(region.times, other)
+      and yard_position(region.week, tour) <= yard_position(region.week, other))
+}
+
+spec fn yard_position(week: Week, tour: Tour) -> Int {
+  week.yards.find_where(yard => yard.name == tour.yard and yard.trailers.has(tour.trailer))
+    else week.yards.size
+}
+
 // The distance driven empty, in tenths of a kilometre.
 pub spec fn empty_distance(times: RoadTimes, tour: Tour) -> Int {
   empty_after(times, tour, tour.hauls.size)
