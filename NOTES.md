@@ -25,6 +25,8 @@ None.
 11. The extra trucks that a refusal names are enough.
 12. Each later tour of a truck's day leaves exactly the turnaround after the one before it is home.
 13. A week with no turnaround, or one of 0, gets the same answer as before there were turnarounds.
+14. Without trucks, no yard listed earlier could drive a tour's loads, in any sequence, with as
+    little empty driving.
 
 ## Other rules
 - An order names its forest, and is never supplied from another. A week has a few hundred orders at
@@ -45,8 +47,9 @@ None.
 - A turnaround may be longer than the shift, and each truck then drives one tour a day. Even a tour
   that takes no time needs one before the next.
 - Three loads make a circuit only if that beats every way of splitting them up. `--circuits` lists
-  each set of loads once, in its best sequence, with the greatest saving first. A plan for trucks
-  may use other tours and sequences too, as they may be quicker or suit a yard that has room.
+  each set of loads once, in its best sequence, with the greatest saving first. A plan may take
+  them in another that's as short, to suit a yard listed earlier. A plan for trucks may use other
+  tours and sequences too, as they may be quicker or suit a yard that has room.
 - `--circuits` ignores the trucks and the turnaround, but still refuses a week that gives them
   wrongly or only in part. A null for `days`, `trucks` or `turnaround_minutes` is bad input.
 - The old plan uses the yard with the quickest trip, and the new plan the one with the least empty

@@ -122,6 +122,8 @@ them.
   if the week has trucks, and otherwise from any yards.
 - The old plan sends each order's loads one at a time on the truck that Python chose. Without
   trucks, the new plan never drives farther empty than that.
+- Without trucks, no yard could drive a tour's loads, in any sequence, with less empty driving, and
+  none that's listed earlier with as little. So you can prefer a yard by listing it first.
 - Without trucks, no useful circuit is missed. If two or three loads could save empty driving on one
   tour, the list that the plan is chosen from has them, or two of them, as saving at least as much.
   With trucks, a plan may need tours that aren't on that list, and finding those is only tested.

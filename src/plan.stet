@@ -1,7 +1,8 @@
 // A week's tours. Only this module can make a Plan, so every plan that's printed keeps the rules.
 import ./old_planner { Truck }
 import ./tours {
-  MeasuredTour, Region, Tour, empty_distance, is_drivable, separate_distance, trip_distance,
+  MeasuredTour, Region, Tour, empty_distance, is_drivable, is_from_best_yard, is_measured,
+  separate_distance, trip_distance,
 }
 import ./trips { are_best_trips, is_best_trip, is_measured_trip, is_trip_for }
 import ./week { Haul, Km, Name, Order, Yard }
@@ -121,6 +122,12 @@ pub fn Plan.out_and_back(region: Region, trucks: [Truck]) -> Plan {
     trips.push(MeasuredTour { tour, empty })
   }
 
+  prove every best: List<MeasuredTour> {
+    if are_best_trips(region, best) {
+      every at, trip in trips { best[at].empty.units <= trip.empty.units }
+    }
+  }
+
   Plan { region, runs: separate_runs(region, trips, region.week.orders) }
 }
 
@@ -134,11 +141,15 @@ pub fn Plan.combining(region: Region, best_trips: [MeasuredTour], picks: [Pick])
   proved require are_best_trips(region, best_trips)
   claim identical(result.region, region)
   claim total_empty(result.runs) <= empty_if_separate(best_trips, region.week.orders)
+  claim every run in result.runs { is_from_best_yard(region, run.tour) }
 
   var runs = List<Run>(), left = copy region.week.orders
   for pick in picks {
     invariant are_same_hauls(left, region.week.orders)
-    invariant every run in runs { is_sound(region, run) }
+    invariant every run in runs {
+      is_sound(region, run) and is_from_best_yard(region, run.tour)
+    }
+
     invariant every delivery: Delivery {
       received(runs, delivery) + ordered(left, delivery) == ordered(region.week.orders, delivery)
     }
@@ -146,8 +157,10 @@ pub fn Plan.combining(region: Region, best_trips: [MeasuredTour], picks: [Pick])
     invariant total_empty(runs) + empty_if_separate(best_trips, left)
       <= empty_if_separate(best_trips, region.week.orders)
 
-    run = circuit_run(region, best_trips, pick)
-    deduct(edit left, pick, run.tour.hauls)
+    (orders, best) = best_circuit(region, pick.orders)
+    driven = Pick { orders, times: pick.times }
+    run = circuit_run(region, best_trips, driven, best)
+    deduct(edit left, driven, run.tour.hauls)
     runs.push(run)
   }
 
@@ -256,6 +269,10 @@ fn separate_runs(region: Region, trips: [MeasuredTour], orders: [Order]) -> List
   proved require every at, trip in trips { is_measured_trip(region, trip, orders[at].haul()) }
   claim every run in result { is_sound(region, run) and run.tour.hauls.size == 1 }
   claim every delivery: Delivery { received(result, delivery) == ordered(orders, delivery) }
+  claim every run in result {
+    any trip in trips { run.tour == trip.tour }
+  }
+
   claim total_empty(result) == empty_if_separate(trips, orders)
   claim every at, order in orders {
     order.loads == 0
@@ -275,18 +292,63 @@ fn separate_runs(region: Region, trips: [MeasuredTour], orders: [Order]) -> List
   runs
 }
 
-fn circuit_run(region: Region, best_trips: [MeasuredTour], pick: Pick) -> Run {
-  proved require are_best_trips(region, best_trips)
-  claim is_sound(region, result) and result.times == pick.times
-  claim result.tour.hauls.size == pick.orders.size
-  claim result.empty.units < pick.orders.sum(order => best_trips[order].empty.units)
-  claim every at, order in pick.orders {
-    order < best_trips.size and result.tour.hauls[at] == region.week.orders[order].haul()
+// Returns the best tour for a load of each of these orders, and the sequence that it takes them in.
+// Yards that tie for the loads may each need a different one.
+fn best_circuit(region: Region, orders: [Size]) -> (List<Size>, MeasuredTour) {
+  claim is_circuit_of(region, result.0, result.1) and is_from_best_yard(region, result.1.tour)
+
+  choices = sequences(orders)
+  hauls = choices.map(sequence => sequence.map(order => region.week.orders[order].haul()))
+  (at, best) = region.best_among(hauls) else panic("no truck can drive a circuit that was picked")
+  prove are_sequences(hauls, hauls[0])
+  prove every other: Tour {
+    if is_permutation(other.hauls, best.tour.hauls) { hauls.has(other.hauls) }
+  } by {
+    has_permutations(hauls, hauls[0], at, other.hauls)
   }
 
-  if not (2 <= pick.orders.size <= 3) { panic("a circuit chains two or three hauls") }
-  best = region.best_tour(pick.orders.map(order => region.week.orders[order].haul()))
-    else panic("no truck can drive a circuit that was picked")
+  (choices[at], best)
+}
+
+spec fn are_sequences(choices: [List<Haul>], hauls: [Haul]) -> Bool {
+  match hauls {
+    [a, b] => choices == [[a, b], [b, a]]
+    [a, b, c] => choices == [[a, b, c], [a, c, b], [b, a, c], [b, c, a], [c, a, b], [c, b, a]]
+    else => false
+  }
+}
+
+proof fn has_permutations(choices: [List<Haul>], hauls: [Haul], at: Size, other: [Haul]) {
+  require are_sequences(choices, hauls) and at < choices.size and is_permutation(other, choices[at])
+  claim choices.has(other)
+
+  prove is_permutation(choices[at], hauls) by { cases at }
+
+  permutation_transitive(other, choices[at], hauls)
+}
+
+spec fn is_circuit_of(region: Region, orders: [Size], found: MeasuredTour) -> Bool {
+  2 <= orders.size <= 3
+    and found.tour.hauls.size == orders.size
+    and (every at, order in orders {
+      order < region.week.orders.size and found.tour.hauls[at] == region.week.orders[order].haul()
+    })
+    and is_measured(region, found)
+}
+
+fn sequences(orders: [Size]) -> List<List<Size>> {
+  match orders {
+    [a, b] => [[a, b], [b, a]]
+    [a, b, c] => [[a, b, c], [a, c, b], [b, a, c], [b, c, a], [c, a, b], [c, b, a]]
+    else => panic("a circuit chains two or three hauls")
+  }
+}
+
+fn circuit_run(region: Region, best_trips: [MeasuredTour], pick: Pick, best: MeasuredTour) -> Run {
+  proved require are_best_trips(region, best_trips) and is_circuit_of(region, pick.orders, best)
+  claim is_sound(region, result) and result.tour == best.tour and result.times == pick.times
+  claim result.empty.units < pick.orders.sum(order => best_trips[order].empty.units)
+
   if best.empty >= pick.orders.sum(order => best_trips[order].empty) {
     panic("a circuit that was picked saves nothing")
   }

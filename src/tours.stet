@@ -240,28 +240,51 @@ pub fn Region.empty_if_drivable(self, tour: Tour) -> Km? {
 
 pub data MeasuredTour { tour: Tour, empty: Km }
 
-// Finds the yard and trailer that take these hauls, in this order, with the least empty driving.
-// A tie goes to the one that's listed first.
-pub fn Region.best_tour(self, hauls: [Haul]) -> MeasuredTour? {
-  claim if result is some(best) {
-    best.tour.hauls == hauls
-      and is_drivable(self, best.tour)
-      and best.empty.units == empty_distance(@times, best.tour)
-  }
+pub spec fn is_measured(region: Region, found: MeasuredTour) -> Bool {
+  is_drivable(region, found.tour) and found.empty.units == empty_distance(region.times, found.tour)
+}
 
+// Finds the yard and trailer that take these hauls, in this order, with the least empty driving.
+pub fn Region.best_tour(self, hauls: [Haul]) -> MeasuredTour? {
+  claim if result is some(best) { best.tour.hauls == hauls and is_measured(self, best) }
   claim every other: Tour {
     if other.hauls == hauls and is_drivable(self, other) {
-      result is some(best) and best.empty.units <= empty_distance(@times, other)
+      result is some(best) and is_as_good(self, best.tour, other)
     }
   }
 
-  var best: MeasuredTour? = none
-  for yard in @week.yards {
-    for trailer in yard.trailers {
-      tour = Tour { yard: yard.name, trailer, hauls }
-      empty = @empty_if_drivable(tour) else continue
-      if best is some(so_far) and so_far.empty <= empty { continue }
-      best = MeasuredTour { tour, empty }
+  @best_among([copy hauls])?.1
+}
+
+// The same for a choice of sequences, and returns the position of the one that it took. A tie goes
+// to the yard that's listed first, and then to the first trailer and sequence.
+pub fn Region.best_among(self, sequences: [List<Haul>]) -> (Size, MeasuredTour)? {
+  claim if result is some((at, best)) {
+    at < sequences.size and best.tour.hauls == sequences[at] and is_measured(self, best)
+  }
+
+  claim every other: Tour {
+    if sequences.has(other.hauls) and is_drivable(self, other) {
+      result is some((_, best)) and is_as_good(self, best.tour, other)
+    }
+  }
+
+  var best: (Size, MeasuredTour)? = none
+  for position, yard in @week.yards {
+    invariant is_best_so_far(self, sequences, best, position, 0, 0)
+
+    for tried, trailer in yard.trailers {
+      invariant is_best_so_far(self, sequences, best, position, tried, 0)
+
+      for at, hauls in sequences {
+        invariant is_best_so_far(self, sequences, best, position, tried, at)
+
+        tour = Tour { yard: yard.name, trailer, hauls }
+        proof comes_next(@week, sequences, position, tried, at, tour)
+        empty = @empty_if_drivable(tour) else continue
+        if best is some((_, so_far)) and so_far.empty <= empty { continue }
+        best = (at, MeasuredTour { tour, empty })
+      }
     }
   }
 

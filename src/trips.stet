@@ -1,8 +1,8 @@
 // The best separate trip for each order, which is what a combined tour has to beat.
 import ./clock
 import ./tours {
-  MeasuredTour, Region, Tour, empty_distance, has_roads, has_suitable_trailer, is_drivable,
-  tour_minutes,
+  MeasuredTour, Region, Tour, empty_distance, has_roads, has_suitable_trailer, is_as_good,
+  is_drivable, tour_minutes,
 }
 import ./week { Haul, Minutes, Order }
 
@@ -57,7 +57,7 @@ pub spec fn is_measured_trip(region: Region, trip: MeasuredTour, haul: Haul) -> 
 
 pub spec fn is_best_trip(region: Region, best: MeasuredTour, haul: Haul) -> Bool {
   is_measured_trip(region, best, haul) and every other: Tour {
-    if is_trip_for(region, other, haul) { best.empty.units <= empty_distance(region.times, other) }
+    if is_trip_for(region, other, haul) { is_as_good(region, best.tour, other) }
   }
 }
 

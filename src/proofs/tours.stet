@@ -77,6 +77,62 @@ proof fn skip_haul(region: Region, from: Str, haul: Haul, to: Str) {
   prove not road_times.is_shortcut(region.times.routes, from, haul.mill, to)
 }
 
+// ## Choosing a yard
+
+// `best` is as good as each tour that comes before this yard's trailer and sequence.
+spec fn is_best_so_far(
+  region: Region,
+  sequences: [List<Haul>],
+  best: (Size, MeasuredTour)?,
+  yard: Int,
+  trailer: Int,
+  sequence: Int,
+) -> Bool {
+  (if best is some((_, found)) { yard_position(region.week, found.tour) <= yard })
+    and every other: Tour {
+      if is_drivable(region, other)
+          and comes_before(region.week, sequences, other, yard, trailer, sequence) {
+        best is some((_, found)) and is_as_good(region, found.tour, other)
+      }
+    }
+}
+
+spec fn comes_before(
+  week: Week,
+  sequences: [List<Haul>],
+  tour: Tour,
+  yard: Int,
+  trailer: Int,
+  sequence: Int,
+) -> Bool {
+  own_sequence = sequences.find(tour.hauls) else return false
+  own_yard = yard_position(week, tour)
+  own_trailer = week.yards.get(own_yard)?.trailers.find(tour.trailer) else return false
+  own_yard < yard
+    or (own_yard == yard
+      and (own_trailer < trailer or (own_trailer == trailer and own_sequence < sequence)))
+}
+
+proof fn comes_next(
+  week: Week,
+  sequences: [List<Haul>],
+  yard: Size,
+  trailer: Size,
+  sequence: Size,
+  tour: Tour,
+) {
+  require yard < week.yards.size and trailer < week.yards[yard].trailers.size
+  require sequence < sequences.size and tour.hauls == sequences[sequence]
+  require tour.yard == week.yards[yard].name and tour.trailer == week.yards[yard].trailers[trailer]
+  claim yard_position(week, tour) <= yard
+  claim every other: Tour {
+    if comes_before(week, sequences, other, yard, trailer, sequence + 1) {
+      comes_before(week, sequences, other, yard, trailer, sequence)
+        or (identical(other, tour) and yard_position(week, other) == yard)
+    }
+  }
+}
+
 // ## Itineraries
 
 proof fn legs_join_up(region: Region, tour: Tour, itinerary: Itinerary) {
