@@ -232,6 +232,13 @@ test "the other examples with trucks are refused" with scenarios {
   })
 }
 
+test "millions of loads, some on trips that take no time, are refused for want of trucks" {
+  expect output_for(Week.read(truck_example("millions-of-loads.json"))) fails Failure(failure)
+    and failure.problem == :no_plan
+    and failure.messages[0].starts_with("too few trucks: ")
+    and failure.messages[0].ends_with(" would be enough")
+}
+
 fn with_turnaround(week: Str, minutes: Int) -> Text {
   week.replace(`"shift_minutes"`, "\"turnaround_minutes\": {minutes}, \"shift_minutes\"")
 }
