@@ -1,4 +1,6 @@
+import random
 import ../samples
+import ../week { Km }
 import ./model
 
 test "no plan that fits beats the limit, and none needs fewer extra trucks" (
@@ -29,4 +31,25 @@ test "the shares deliver the loads and meet the limit" (seed: u32, is_lopsided: 
   for order, count in job.loads { expect (carried[order] - F64(count)).abs() < 1e-3 }
   if relaxed.overflow.sum() == 0.0 { expect (F64(relaxed.least.empty) - empty).abs() < 1.1 }
   if relaxed.overflow.sum() > 0.02 { expect relaxed.least.extra_trucks > 0 }
+}
+
+// One shift may carry a million of the loads that take no time, which strains the solver's floats.
+test "however huge the week, no share or lack of shifts is more than the loads" (seed: u32) {
+  var week = samples.small_region(seed, 26, 1_000_000).week, rng = random.new(seed)
+  for edit road in week.roads { road.km = Km.units(150 * max(rng.between(-2, 3), 0)) }
+  (week.shift_minutes, week.loading_minutes, week.unloading_minutes) = (720, 0, 0)
+  region = samples.region_of(samples.with_trucks(week, 1, [0, 0]))
+  catalog = Catalog.new(region)
+  var job = model.job_of(region), work = 0
+
+  // As in a refusal, each solution adds the shifts that the last one lacked.
+  for goal in [Goal.limit, :limit, :strict, :strict] {
+    var known = List<Workday>()
+    relaxed = solve(catalog, job, goal, edit known, edit work)
+    for amount in relaxed.shares.map(share => share.times) + relaxed.overflow {
+      expect 0.0 <= amount <= F64(job.loads.sum())
+    }
+
+    for yard, lacking in relaxed.overflow { job.shifts[yard] += lacking.to_int() else 0 }
+  }
 }
