@@ -47,7 +47,7 @@ pub fn solve(
       found = offers.find(catalog, yard, job.loads, prices, rate, edit work)
       knapsack = Knapsack.new(yard, catalog.shift_minutes, job.loads, found, edit work)
       profits.push(knapsack.most_profit())
-      to_beat = price + whole(program.least_gain()) + 1
+      to_beat = price + program.whole_price(program.least_gain()) + 1
       newcomers += knapsack.best_workdays(
         to_beat,
         5 + program.yard_row / 8,
@@ -100,8 +100,12 @@ fn Program.new(catalog: Catalog, job: Job) -> Program {
     columns.push(Column { use: :overflow(yard), cost: penalty, usage: [(yard_row + yard, -1.0)] })
   }
 
-  basis = Basis.new(List.filled_by(rows.size, row => Size(row)), rows)
-  Program { order_rows, yard_row, rows, columns, basis, penalty }
+  Program { order_rows, yard_row, basis: first_basis(rows), rows, columns, penalty }
+}
+
+// Nothing is delivered, and every shift is idle.
+fn first_basis(rows: [Int]) -> Basis<Size> {
+  Basis.new(List.filled_by(rows.size, row => Size(row)), rows)
 }
 
 fn Program.add(edit self, workday: Workday) {
@@ -111,9 +115,21 @@ fn Program.add(edit self, workday: Workday) {
   @columns.push(Column { use: :drive(workday), cost: F64(workday.empty()), usage })
 }
 
+// Finds the best use of the known columns. Where one shift carries a million loads and another
+// just one, rounding errors can spoil the basis, and then only grow. So a spoiled one is never
+// kept.
+fn Program.optimize(edit self, edit work: Int) {
+  for _ in 0..2 {
+    @pivot_to_best(edit work)
+    most = F64(@rows.sum())
+    if @basis.exact_amounts(@rows).all(amount => -1.0 <= amount <= most + 1.0) { return }
+    @basis = first_basis(@rows)
+  }
+}
+
 // Pivots until no known column would help. The limit guards against rounding errors that make it
 // cycle.
-fn Program.optimize(edit self, edit work: Int) {
+fn Program.pivot_to_best(edit self, edit work: Int) {
   var shortlist = List<Size>(), least_gain = 0.0
   for _ in 0..50 * @rows.size {
     if shortlist.max_by(at => @gain(at)) is some(best) and @gain(best) > least_gain {
@@ -151,10 +167,8 @@ fn Program.shift_price(self, yard: Size) -> Int {
 
 // Any prices give a true limit, so those that rounding errors have run away with are cut back.
 fn Program.whole_price(self, price: F64) -> Int {
-  whole(price.clamp(-2.0 * @penalty, 2.0 * @penalty))
+  (price.clamp(-2.0 * @penalty, 2.0 * @penalty) * F64(scale)).floor().to_int_clamped()
 }
-
-fn whole(amount: F64) -> Int { (amount * F64(scale)).floor().to_int_clamped() }
 
 fn Program.promising_workdays(self) -> List<Workday> {
   List
