@@ -1,6 +1,6 @@
 import ./fleet/model
 import ./samples { small_region }
-import ./week { Haul, Road }
+import ./week { Haul, Road, Yard }
 
 // The model follows the spec's words, and uses only the week and its road times.
 
@@ -160,4 +160,25 @@ test "yards with a shift for each tour that they'd get drive no farther empty" (
   region.week = samples.with_trucks(region.week, 1, trucks)
   region.week.turnaround_minutes = each(none, 10_080)
   expect compare(region).new_plan.empty() <= empty
+}
+
+fn empty_if_planned(take week: Week) -> Km? {
+  region = with_road_times(week)
+  comparison = compare(region) catch dispatch.NoPlan(_) { return none }
+  comparison.new_plan.empty()
+}
+
+test "listing a yard with no trucks never costs a week its plan, or adds empty driving" (
+  seed: u32,
+) {
+  var week = samples.short_hauls(seed, 9, 0, 1)
+  week.yards.remove(0)
+  var least = empty_if_planned(week) else return
+  for at, name in ["Near", "F{seed % 9}", "M2"] {
+    position = if (seed >> at) % 2 == 0 { 0 } else { week.yards.size }
+    week.yards.insert(position, Yard { name, trailers: ["bunk"], trucks: 0 })
+    empty = empty_if_planned(week) else panic("the week lost its plan")
+    expect empty <= least
+    least = empty
+  }
 }

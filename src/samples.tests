@@ -124,6 +124,39 @@ pub fn fleet_region(seed: Int, order_count: Size, most_loads: Int, is_lopsided: 
   region
 }
 
+// Makes up a 12-hour day of short hauls in one district, with a yard beside it and another 20 km
+// off. A shift has time for many loads, and an order has few.
+pub fn short_hauls(seed: Int, order_count: Size, near_trucks: Int, far_trucks: Int) -> Week {
+  var rng = random.new(seed), orders = List<Order>()
+  var roads: List<Road> = [
+    Road { from: "Near", to: "M0", km: 1.0, kmh: 60 },
+    Road { from: "Far", to: "M1", km: 20.0, kmh: 60 },
+  ]
+
+  for at in 0..order_count {
+    for mill in 0..3 {
+      roads.push(Road { from: "F{at}", to: "M{mill}", km: Km.units(rng.between(5, 90)), kmh: 60 })
+    }
+
+    loads = 1 + rng.below(2)
+    orders.push(Order { mill: "M{rng.below(3)}", wood: "fir", forest: "F{at}", loads })
+  }
+
+  Week {
+    days: 1,
+    shift_minutes: 720,
+    loading_minutes: 15,
+    unloading_minutes: 10,
+    trailers: [Trailer { name: "bunk", carries: ["fir"] }],
+    yards: [
+      Yard { name: "Near", trailers: ["bunk"], trucks: near_trucks },
+      Yard { name: "Far", trailers: ["bunk"], trucks: far_trucks },
+    ],
+    roads,
+    orders,
+  }
+}
+
 // Every sequence of one to three orders, given by their positions.
 pub fn sequences(order_count: Size) -> List<List<Size>> {
   var found = List<List<Size>>()
