@@ -1,7 +1,10 @@
 # Notes
 
 ## Open questions
-None.
+- **May rule 5 outrank rule 15 where they clash?** It does for now. In a large week, the plan that
+  ignores the trucks is only near the best, and shifts a little with the yards that are listed. If
+  it fits the trucks, rule 5 says to do no worse. So one truckless yard may happen to improve a
+  plan, and a second one may undo that. The plan is never worse than with all of them left out.
 
 ## Rules that must always hold
 1. Every mill receives exactly the loads that it ordered of each kind of wood, from the forests
@@ -27,6 +30,7 @@ None.
 13. A week with no turnaround, or one of 0, gets the same answer as before there were turnarounds.
 14. Without trucks, no yard listed earlier could drive a tour's loads, in any sequence, with as
     little empty driving.
+15. Listing a yard with no trucks never costs a week its plan, or adds empty driving to the new plan.
 
 ## Other rules
 - An order names its forest, and is never supplied from another. A week has a few hundred orders at
@@ -60,5 +64,8 @@ None.
   are a repeated yard or trailer and an unknown field. Names have to match exactly.
 - One route that's out of range fails the whole week, even if no tour would have used it.
 - If Python dies, or its answer isn't of the right type, a trace comes before the one-line message.
-- A refusal for want of trucks names one set of extra trucks, though others might do as well.
+- A refusal for want of trucks names one set of extra trucks, though others might do as well. They
+  may be at a yard that has none.
+- A yard with no trucks keeps its heading, and counts for the old plan. An order that only it could
+  deliver means "too few trucks".
 - The same file always gets the same plan.

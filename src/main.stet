@@ -65,7 +65,7 @@ fn output_for(take week: Week, lists_circuits: Bool = false) -> Text {
       and failure.messages == refusal.faults.map(fault => fault.message())
   }
 
-  claim every dispatch.fit(_, _, _) failed refusal {
+  claim every dispatch.fit(_, _) failed refusal {
     fails Failure(failure)
       and failure.problem == :no_plan
       and failure.messages == [refusal.message()]

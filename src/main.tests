@@ -224,7 +224,7 @@ test "each example with trucks gets the plan that's kept beside it" with scenari
 test "the other examples with trucks are refused" with scenarios {
   (name, exit_code, message) = each(
     ("too-few-trucks", u8(1), "too few trucks: 1 more truck at Millside would be enough"),
-    ("truckless-yard-needed", u8(1), "too few trucks: 2 more trucks at Near would be enough"),
+    ("truckless-yard-needed", u8(1), "too few trucks: 1 more truck at Near would be enough"),
     ("missing-trucks", u8(2), "the yard Easton is missing the field trucks"),
     ("eight-days", u8(2), `"days": must be 1 to 7`),
   )

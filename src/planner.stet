@@ -1,6 +1,4 @@
 // Plans a week twice: as the old module would, and with combined tours.
-import ./choice
-import ./circuits
 import ./fleet/dispatch
 import ./network { is_reachable }
 import ./old_planner
@@ -9,6 +7,7 @@ import ./road_times { RoadTimes, is_joined }
 import ./roster { Roster, is_roster_of }
 import ./tours { Region, is_from_best_yard }
 import ./trips { has_undeliverable_order }
+import ./unlimited { Unlimited }
 import ./week { Km, Week, is_site }
 
 // The best possible plan saves at most `shortfall` more than the new one, which has a roster if the
@@ -62,21 +61,16 @@ pub fn compare(region: Region) -> Comparison {
 
   best_trips = trips.best_trips(region)
   old_plan = Plan.out_and_back(region, old_planner.out_and_back(region.week, region.times.routes))
-  loads = region.week.orders.map(order => Int(order.loads))
-  chosen = choice.choose(circuits.list(region, best_trips), loads)
-  new_plan = Plan.combining(region, best_trips, chosen.picks)
-
-  // The shortfall is measured from the search's own figure, so the plan has to save just that.
-  separate = Plan.combining(region, best_trips, []).empty()
-  if (separate - new_plan.empty()).units != chosen.saving {
-    panic("the search misjudged its saving")
-  }
-
-  shortfall = Km.units(chosen.shortfall)
+  unlimited = Unlimited.new(region, best_trips)
   if region.week.days is none {
-    return Comparison { old_plan, new_plan, roster: none, shortfall }
+    return Comparison {
+      old_plan,
+      new_plan: unlimited.plan,
+      roster: none,
+      shortfall: unlimited.shortfall,
+    }
   }
 
-  fitted = dispatch.fit(region, new_plan, shortfall)
+  fitted = dispatch.fit(region, unlimited)
   Comparison { old_plan, new_plan: fitted.plan, roster: fitted.roster, shortfall: fitted.shortfall }
 }

@@ -2,7 +2,8 @@
 // checked as it becomes a plan and a roster.
 import ../plan { Assignment, Pick, Plan }
 import ../roster { Roster, is_roster_of }
-import ../tours { Region }
+import ../tours { MeasuredTour, Region }
+import ../unlimited { Unlimited }
 import ../week { Km, Name }
 import ./catalog { Catalog }
 import ./schedule { Batch, Block, Job }
@@ -14,8 +15,8 @@ pub data Dispatch { plan: Plan, roster: Roster, shortfall: Km }
 // No plan was found, and `is_certain` says that there is none. These extra trucks would be enough.
 pub data NoPlan { is_certain: Bool, extra_trucks: List<(Name, Int)> }
 
-// `unlimited` is the plan that ignores the trucks. It's within `shortfall` of the best there is.
-pub fn fit(region: Region, unlimited: Plan, shortfall: Km) -> Dispatch {
+// `unlimited` is the plan that ignores the trucks. If it fits them, the result is no worse.
+pub fn fit(region: Region, unlimited: Unlimited) -> Dispatch {
   from region
   claim if succeeds {
     identical(result.plan.region, region) and is_roster_of(result.plan, result.roster)
@@ -28,12 +29,7 @@ pub fn fit(region: Region, unlimited: Plan, shortfall: Km) -> Dispatch {
     shifts: region.week.shifts(),
   }
 
-  start = Found {
-    blocks: packed(catalog, unlimited),
-    least_empty: (unlimited.empty() - shortfall).units,
-  }
-
-  found = search.run(catalog, job, start) catch shortage {
+  found = best_schedule(region, catalog, job, packed(region, catalog, unlimited)) catch shortage {
     extra = List.filled_by(yards.size, at => (yards[at].name, shortage.extra_trucks[at]))
     fail NoPlan {
       is_certain: shortage.is_certain,
@@ -48,9 +44,31 @@ pub fn fit(region: Region, unlimited: Plan, shortfall: Km) -> Dispatch {
   Dispatch { roster: roster.checked(plan, groups), shortfall: plan.empty() - least, plan }
 }
 
+// The search goes just as it would if the yards that have no trucks weren't listed, so it starts
+// from a plan that's made without them.
+fn best_schedule(region: Region, catalog: Catalog, job: Job, unlimited: Found) -> Found {
+  if not job.shifts.has(0) { return search.run(catalog, job, unlimited) }
+
+  // The plan that was made with them may give them no tours, and happen to be better.
+  start = without_truckless_yards(region, catalog)
+  if not job.has_shifts_for(unlimited.blocks) { return search.run(catalog, job, start) }
+  found = search.run(catalog, job, start) catch _ { return unlimited }
+  if schedule.empty(found.blocks) <= schedule.empty(unlimited.blocks) { found } else { unlimited }
+}
+
+// Returns none if the other yards can't deliver every order.
+fn without_truckless_yards(region: Region, catalog: Catalog) -> Found? {
+  var staffed = copy region
+  staffed.week.yards.retain(yard => yard.trucks != 0)
+  var best_trips = List<MeasuredTour>()
+  for order in staffed.week.orders { best_trips.push(try staffed.best_tour([order.haul()])) }
+  packed(region, catalog, Unlimited.new(staffed, best_trips))
+}
+
 // Puts a plan's tours into shifts, however many each yard then needs.
-fn packed(catalog: Catalog, plan: Plan) -> List<Block> {
-  week = plan.region.week
+fn packed(region: Region, catalog: Catalog, unlimited: Unlimited) -> Found {
+  week = region.week
+  plan = unlimited.plan
   var blocks = List<Block>()
   for at, yard in week.yards {
     batches = plan.runs.filter(run => run.tour.yard == yard.name).map(run => {
@@ -65,7 +83,7 @@ fn packed(catalog: Catalog, plan: Plan) -> List<Block> {
     blocks.append(schedule.pack(catalog, at, batches))
   }
 
-  blocks
+  Found { blocks, least_empty: (plan.empty() - unlimited.shortfall).units }
 }
 
 // Returns the tours, and each yard's shifts as positions among them. Both go yard by yard with the

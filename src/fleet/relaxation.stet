@@ -17,6 +17,9 @@ pub data Relaxation {
   least: Cost,          // a limit, as `bound.at_prices` gives
 }
 
+// No schedule fits, and the overflow shows where shifts are lacking.
+pub fn Relaxation.is_short(self) -> Bool { @least.extra_trucks > 0 and @overflow.sum() > 0.0 }
+
 // To get a good limit, a workday may take more loads of an order than there are. A strict solution
 // has none of those, so that any of its shares can be driven.
 pub table Goal | is_strict: Bool | most_rounds: Int {

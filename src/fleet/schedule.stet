@@ -49,6 +49,8 @@ pub fn Job.missing_shifts(self, blocks: [Block]) -> List<Int> {
   @free_shifts(blocks).map(free => max(-free, 0))
 }
 
+pub fn Job.has_shifts_for(self, blocks: [Block]) -> Bool { @missing_shifts(blocks).sum() == 0 }
+
 // How many more trucks each yard needs for these blocks.
 pub fn extra_trucks(catalog: Catalog, job: Job, blocks: [Block]) -> List<Int> {
   job.missing_shifts(blocks).map(count => count.ceil_div(catalog.days))

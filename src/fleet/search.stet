@@ -5,6 +5,7 @@ import ./relaxation
 import ./rework { Effort }
 import ./rounding
 import ./schedule { Block, Job, Workday }
+import ./staffed { Staffed }
 
 // A schedule, and a limit: none that fits the trucks drives less empty than `least_empty`.
 pub data Found { blocks: List<Block>, least_empty: Int }
@@ -13,32 +14,47 @@ pub data Found { blocks: List<Block>, least_empty: Int }
 pub data Shortage { is_certain: Bool, extra_trucks: List<Int> }
 
 // `start` is what's known without regard to the trucks. If it fits them, the result is no worse. If
-// this fails, it succeeds once the yards have the extra trucks that it names.
-pub fn run(catalog: Catalog, job: Job, start: Found, effort: Effort = Effort {}) -> Found {
-  first = first_fit(catalog, job, start, effort) catch shortage {
-    fail Shortage {
-      is_certain: shortage.is_certain,
-      extra_trucks: enough_trucks(catalog, job, start, effort, shortage.extra_trucks),
+// this fails, it succeeds from any start once the yards have the extra trucks that it names.
+pub fn run(catalog: Catalog, job: Job, start: Found?, effort: Effort = Effort {}) -> Found {
+  if job.loads.sum() <= exact.most_loads { return best_of_all(catalog, job) }
+
+  first = if start is some(known) and job.has_shifts_for(known.blocks) {
+    copy known
+  } else {
+    first_fit(catalog, job, effort) catch shortage {
+      fail Shortage { ..shortage, extra_trucks: enough_trucks(catalog, job, effort, shortage) }
     }
   }
 
-  Found { ..first, blocks: rework.improved(catalog, job, first.blocks, first.least_empty, effort) }
+  least_empty = max(first.least_empty, start?.least_empty else 0)
+  staffed = Staffed.new(catalog, job)
+  blocks = rework.improved(
+    staffed.catalog,
+    staffed.job,
+    staffed.narrowed(first.blocks),
+    least_empty,
+    effort,
+  )
+  Found { blocks: staffed.widened(blocks), least_empty }
+}
+
+fn best_of_all(catalog: Catalog, job: Job) -> Found {
+  var work = 0
+  blocks = exact.best(catalog, job, edit work)
+  extra_trucks = schedule.extra_trucks(catalog, job, blocks)
+  if extra_trucks.sum() > 0 { fail Shortage { is_certain: true, extra_trucks } }
+  Found { blocks: schedule.tightened(catalog, blocks), least_empty: schedule.empty(blocks) }
 }
 
 // Adds trucks until the search itself finds a fit. To know of a schedule that uses them wouldn't
 // do, since a dispatcher who then found those trucks might be refused again.
-fn enough_trucks(
-  catalog: Catalog,
-  job: Job,
-  start: Found,
-  effort: Effort,
-  take extra: List<Int>,
-) -> List<Int> {
+fn enough_trucks(catalog: Catalog, job: Job, effort: Effort, first: Shortage) -> List<Int> {
+  var extra = if first.is_certain { certainly_lacking(catalog, job) } else { first.extra_trucks }
+
   // A near miss takes seconds to give up on, so each one makes the next step larger.
   var near_misses = 0
   loop {
-    shifts = List.filled_by(extra.size, yard => job.shifts[yard] + extra[yard] * catalog.days)
-    _ = first_fit(catalog, Job { loads: copy job.loads, shifts }, start, effort) catch shortage {
+    _ = first_fit(catalog, with_trucks(catalog, job, extra), effort) catch shortage {
       if not shortage.is_certain { near_misses += 1 }
       for yard, count in shortage.extra_trucks { extra[yard] += count * max(near_misses, 1) }
       continue
@@ -48,33 +64,66 @@ fn enough_trucks(
   }
 }
 
+// Adds trucks until fractions of workdays would fit. This looks at every yard, as one that has no
+// trucks may be the best place for them.
+fn certainly_lacking(catalog: Catalog, job: Job) -> List<Int> {
+  var extra = List.filled(job.shifts.size, 0), known = List<Workday>(), work = 0
+  loop {
+    relaxed =
+      relaxation.solve(catalog, with_trucks(catalog, job, extra), :limit, edit known, edit work)
+    if not relaxed.is_short() { return extra }
+    for yard, count in trucks_to_try(catalog, relaxed.overflow) { extra[yard] += count }
+  }
+}
+
+fn with_trucks(catalog: Catalog, job: Job, extra: [Int]) -> Job {
+  Job {
+    ..job,
+    shifts: List.filled_by(extra.size, yard => job.shifts[yard] + extra[yard] * catalog.days),
+  }
+}
+
 // The extra trucks in this function's failure are only the next ones to try.
-fn first_fit(catalog: Catalog, job: Job, start: Found, effort: Effort) -> Found {
-  var work = 0
-  if job.loads.sum() <= exact.most_loads {
-    blocks = exact.best(catalog, job, edit work)
-    extra_trucks = schedule.extra_trucks(catalog, job, blocks)
-    if extra_trucks.sum() > 0 { fail Shortage { is_certain: true, extra_trucks } }
-    return Found { least_empty: schedule.empty(blocks), blocks }
+fn first_fit(catalog: Catalog, job: Job, effort: Effort) -> Found {
+  if yard_to_open(catalog, job) is some(yard) {
+    fail Shortage {
+      is_certain: true,
+      extra_trucks: List.filled_by(job.shifts.size, at => Int(at == yard)),
+    }
   }
 
-  if job.missing_shifts(start.blocks).sum() == 0 { return start }
-
-  var known: List<Workday> = start.blocks.map(block => block.workday)
-  relaxed = relaxation.solve(catalog, job, :limit, edit known, edit work)
+  staffed = Staffed.new(catalog, job)
+  var known = List<Workday>(), work = 0
+  relaxed = relaxation.solve(staffed.catalog, staffed.job, :limit, edit known, edit work)
   is_certain = relaxed.least.extra_trucks > 0
-  if is_certain and relaxed.overflow.sum() > 0.0 {
-    fail Shortage { is_certain, extra_trucks: trucks_to_try(catalog, relaxed.overflow) }
+  if relaxed.is_short() {
+    fail Shortage {
+      is_certain,
+      extra_trucks: trucks_to_try(catalog, staffed.spread(relaxed.overflow)),
+    }
   }
 
-  rounded = rounded_to_fit(catalog, job, known, effort)
-  blocks = rework.improved(catalog, job, rounded, Int.max_value(), effort)
+  rounded = rounded_to_fit(staffed.catalog, staffed.job, known, effort)
+  blocks =
+    staffed.widened(rework.improved(staffed.catalog, staffed.job, rounded, Int.max_value(), effort))
   overflow = job.missing_shifts(blocks).map(count => F64(count))
   if overflow.sum() > 0.0 {
     fail Shortage { is_certain, extra_trucks: trucks_to_try(catalog, overflow) }
   }
 
-  Found { blocks, least_empty: max(start.least_empty, relaxed.least.empty) }
+  Found { blocks, least_empty: relaxed.least.empty }
+}
+
+// If only yards that have no shifts could deliver some order, returns the nearest of them.
+fn yard_to_open(catalog: Catalog, job: Job) -> Size? {
+  for order, count in job.loads {
+    trips = catalog.trips(order)
+    if count > 0 and trips.all(((yard, _)) => job.shifts[yard] == 0) {
+      return (trips.min_by(trip => trip.1.empty) else panic("every order has a trip")).0
+    }
+  }
+
+  none
 }
 
 // Rounding may use up a yard's shifts, and then be left with loads that only that yard can take. If
