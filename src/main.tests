@@ -206,6 +206,7 @@ test "each example with trucks gets the plan that's kept beside it" with scenari
     "shared-work",
     "two-trailers",
     "tight-packing",
+    "near-yard-busy",
     "near-yard-full",
     "no-trucks-nearby",
     "truckless-yard",
