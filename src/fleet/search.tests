@@ -1,4 +1,6 @@
+import ../planner
 import ../samples
+import ../week { Order, Week }
 import ./model
 
 const brief = Effort { patience: 5 }
@@ -50,4 +52,27 @@ test "a refused week is planned once it has the trucks that were named" (seed: u
     expect run(catalog, job, start, brief) succeeds
     return
   }
+}
+
+// Plans these orders for one yard alone. Returns the shifts that it needs and its empty driving.
+fn alone(week: Week, yard: Size, orders: [Order]) -> (Int, Int) {
+  region = samples.region_of(Week { ..week, yards: [week.yards[yard]], orders })
+  comparison = planner.compare(region)
+  shifts = comparison.roster else panic("the week has trucks")
+  (shifts[0].size, comparison.new_plan.empty().units)
+}
+
+test "where a nearer yard is full, the search comes within 5% of a split by hand" (seed: u32) {
+  set_time_limit(120s)
+  week = samples.short_hauls(seed, 18 + seed % 8, 9, 9)
+
+  // Near takes orders until its one shift is full, and Far has just the shifts for the rest.
+  var count = 8
+  while count < week.orders.size - 1 and alone(week, 0, week.orders[..=count]).0 == 1 { count += 1 }
+  (near_shifts, near_empty) = alone(week, 0, week.orders[..count])
+  (far_shifts, far_empty) = alone(week, 1, week.orders[count..])
+
+  region = samples.region_of(samples.with_trucks(week, 1, [near_shifts, far_shifts]))
+  found = run(Catalog.new(region), model.job_of(region), none, brief)
+  expect 100 * schedule.empty(found.blocks) <= 105 * (near_empty + far_empty)
 }
