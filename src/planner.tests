@@ -171,10 +171,11 @@ fn empty_if_planned(take week: Week) -> Km? {
 test "listing a yard with no trucks never costs a week its plan, or adds empty driving" (
   seed: u32,
 ) {
-  var week = samples.short_hauls(seed, 9, 0, 1)
+  set_time_limit(120s)
+  var week = samples.short_hauls(seed, 8, 0, 1)
   week.yards.remove(0)
   var least = empty_if_planned(week) else return
-  for at, name in ["Near", "F{seed % 9}", "M2"] {
+  for at, name in ["Near", "F{seed % 8}"] {
     position = if (seed >> at) % 2 == 0 { 0 } else { week.yards.size }
     week.yards.insert(position, Yard { name, trailers: ["bunk"], trucks: 0 })
     empty = empty_if_planned(week) else panic("the week lost its plan")

@@ -28,3 +28,6 @@ END
 
 # Split between the yards by hand, these loads come to 467.0 km.
 check 40 1 490
+
+# No plan for these drives less than 2,168.4 km, and this allows 5% more.
+check 200 5 2276

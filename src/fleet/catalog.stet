@@ -74,6 +74,12 @@ fn drive(region: Region, from: Str, to: Str) -> Stage {
 
 // Returns the tour, unless it lacks a trailer, outlasts the shift or combines loads for no saving.
 pub fn Catalog.tour(self, yard: Size, orders: [Size]) -> Candidate? {
+  whole = try @measure(yard, orders)
+  Candidate { orders: copy orders, minutes: whole.minutes, empty: whole.empty }
+}
+
+// The same, but only adds up the tour's stages.
+pub fn Catalog.measure(self, yard: Size, orders: [Size]) -> Stage? {
   require 1 <= orders.size <= 3
 
   tables = @yards[yard]
@@ -90,7 +96,7 @@ pub fn Catalog.tour(self, yard: Size, orders: [Size]) -> Candidate? {
 
   separate = orders.sum(order => tables.outward[order].empty + tables.homeward[order].empty)
   if minutes > @shift_minutes or (orders.size > 1 and empty >= separate) { return none }
-  Candidate { orders: copy orders, minutes, empty }
+  Stage { minutes, empty }
 }
 
 // Returns each yard that can take a load of this order on its own, and the trip.

@@ -4,10 +4,17 @@ import random
 import ./catalog { Catalog }
 import ./rounding
 import ./schedule { Block, Job, Workday }
+import ./trading
 
 // It gives up after this many steps, which take a few seconds, or this many tries in a row that
 // gain nothing. It counts steps and not time so that a week always gets the same plan.
 pub data Effort { steps: Int = 4_000_000_000, patience: Int = 400 }
+
+// Each way of planning shifts afresh gets one part in so many of the steps and of the patience.
+pub table Method | steps_divisor: Int | patience_divisor: Int {
+  trading        | 2                  | 20
+  rounding       | 1                  | 1
+}
 
 // Stops early once the schedule fits the job's shifts and drives at most `goal` empty. The result
 // is never worse, and no two of a yard's shifts in it can be joined.
@@ -17,14 +24,20 @@ pub fn improved(
   start: [Block],
   goal: Int,
   effort: Effort,
+  methods: [Method] = Method.all,
 ) -> List<Block> {
-  var best = schedule.tightened(catalog, start), rng = random.new(1), work = 0, failures = 0
-  while score(job, best) > (0, goal) and work < effort.steps and failures < effort.patience {
-    next = reworked(catalog, job, best, edit rng, edit work)
-    failures = if score(job, next) < score(job, best) { 0 } else { failures + 1 }
+  var best = schedule.tightened(catalog, start), rng = random.new(1)
+  for method in methods {
+    var work = 0, failures = 0
+    while score(job, best) > (0, goal)
+        and work * method.steps_divisor < effort.steps
+        and failures * method.patience_divisor < effort.patience {
+      next = reworked(catalog, job, best, method, edit rng, edit work)
+      failures = if score(job, next) < score(job, best) { 0 } else { failures + 1 }
 
-    // A tie is taken too, as it may open the way to a gain.
-    if score(job, next) <= score(job, best) { best = next }
+      // A tie is taken too, as it may open the way to a gain.
+      if score(job, next) <= score(job, best) { best = next }
+    }
   }
 
   best
@@ -39,6 +52,7 @@ fn reworked(
   catalog: Catalog,
   job: Job,
   take kept: List<Block>,
+  method: Method,
   edit rng: random.Rng,
   edit work: Int,
 ) -> List<Block> {
@@ -56,13 +70,50 @@ fn reworked(
     freed.push(take_shift(edit kept, at))
   }
 
-  var loads = List.filled(job.loads.size, 0)
+  replanned = match method {
+    :trading => traded(catalog, freed, free, edit rng, edit work)
+    :rounding => rounded(catalog, job.loads.size, freed, job.free_shifts(kept), edit work)
+  }
+
+  schedule.tightened(catalog, kept + replanned)
+}
+
+// `free` is each yard's spare shifts. The first of the freed ones is closed if its yard has too
+// few.
+fn traded(
+  catalog: Catalog,
+  freed: [Workday],
+  free: [Int],
+  edit rng: random.Rng,
+  edit work: Int,
+) -> List<Block> {
+  var shifts = copy freed
+  for yard, count in free {
+    shifts.grow_by(count.clamp(0, 2), Workday { yard, batches: [] })
+  }
+
+  trading.traded(catalog, shifts, free[freed[0].yard] < 0, edit rng, edit work)
+    else freed.map(workday => Block { workday, times: 1 })
+}
+
+fn rounded(
+  catalog: Catalog,
+  order_count: Size,
+  freed: [Workday],
+  free: [Int],
+  edit work: Int,
+) -> List<Block> {
+  var loads = List.filled(order_count, 0)
   for workday in freed {
     for order, count in workday.loads() { loads[order] += count }
   }
 
-  part = Job { loads, shifts: job.free_shifts(kept).map(count => max(count, 0)) }
-  schedule.tightened(catalog, kept + rounding.schedule_for(catalog, part, freed, edit work))
+  rounding.schedule_for(
+    catalog,
+    Job { loads, shifts: free.map(count => max(count, 0)) },
+    freed,
+    edit work,
+  )
 }
 
 fn take_shift(edit blocks: List<Block>, at: Size) -> Workday {

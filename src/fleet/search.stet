@@ -132,6 +132,8 @@ fn rounded_to_fit(catalog: Catalog, job: Job, known: [Workday], effort: Effort) 
   var work = 0, reduced = copy job
   var best = schedule.tightened(catalog, rounding.schedule_for(catalog, job, known, edit work))
   var missing = job.missing_shifts(best)
+  best = rework.improved(catalog, job, best, Int.max_value(), effort, [:trading])
+  if job.has_shifts_for(best) { return best }
   for attempt in 1..=6 {
     if missing.sum() == 0 or work >= effort.steps { break }
     for yard, count in missing {

@@ -1,6 +1,12 @@
-import ../planner
+import ../choice
+import ../circuits
+import ../plan { Plan }
+import ../roster
 import ../samples
+import ../tours { Region }
+import ../trips
 import ../week { Order, Week }
+import ./catalog { Candidate }
 import ./model
 
 const brief = Effort { patience: 5 }
@@ -54,25 +60,33 @@ test "a refused week is planned once it has the trucks that were named" (seed: u
   }
 }
 
-// Plans these orders for one yard alone. Returns the shifts that it needs and its empty driving.
-fn alone(week: Week, yard: Size, orders: [Order]) -> (Int, Int) {
-  region = samples.region_of(Week { ..week, yards: [week.yards[yard]], orders })
-  comparison = planner.compare(region)
-  shifts = comparison.roster else panic("the week has trucks")
-  (shifts[0].size, comparison.new_plan.empty().units)
+// Plans these orders for one yard alone, without the search for trucks. Returns the shifts that it
+// needs and its empty driving.
+fn alone(region: Region, yard: Size, orders: [Order]) -> (Int, Int) {
+  own = Region { ..region, week: Week { ..region.week, yards: [region.week.yards[yard]], orders } }
+  best_trips = trips.best_trips(own)
+  chosen = choice.choose(circuits.list(own, best_trips), orders.map(order => Int(order.loads)), 1)
+  plan = Plan.combining(own, best_trips, chosen.picks)
+  minutes = roster.run_minutes(plan)
+  batches = List.filled_by(minutes.size, at => schedule.Batch {
+    tour: Candidate { orders: [], minutes: minutes[at], empty: 0 },
+    times: plan.runs[at].times,
+  })
+
+  (schedule.shift_count(schedule.pack(Catalog.new(own), 0, batches)), plan.empty().units)
 }
 
 test "where a nearer yard is full, the search comes within 5% of a split by hand" (seed: u32) {
-  set_time_limit(120s)
-  week = samples.short_hauls(seed, 18 + seed % 8, 9, 9)
+  region = samples.region_of(samples.short_hauls(seed, 18 + seed % 8, 0, 0))
+  orders = region.week.orders
 
   // Near takes orders until its one shift is full, and Far has just the shifts for the rest.
   var count = 8
-  while count < week.orders.size - 1 and alone(week, 0, week.orders[..=count]).0 == 1 { count += 1 }
-  (near_shifts, near_empty) = alone(week, 0, week.orders[..count])
-  (far_shifts, far_empty) = alone(week, 1, week.orders[count..])
+  while count < orders.size - 1 and alone(region, 0, orders[..=count]).0 == 1 { count += 1 }
+  (near_shifts, near_empty) = alone(region, 0, orders[..count])
+  (far_shifts, far_empty) = alone(region, 1, orders[count..])
 
-  region = samples.region_of(samples.with_trucks(week, 1, [near_shifts, far_shifts]))
-  found = run(Catalog.new(region), model.job_of(region), none, brief)
+  job = Job { ..model.job_of(region), shifts: [near_shifts, far_shifts] }
+  found = run(Catalog.new(region), job, none, brief)
   expect 100 * schedule.empty(found.blocks) <= 105 * (near_empty + far_empty)
 }
