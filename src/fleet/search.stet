@@ -21,7 +21,7 @@ pub fn run(catalog: Catalog, job: Job, start: Found?, effort: Effort = Effort {}
   first = if start is some(known) and job.has_shifts_for(known.blocks) {
     copy known
   } else {
-    first_fit(catalog, job, effort) catch shortage {
+    first_fit(catalog, job, effort, :full) catch shortage {
       fail Shortage { ..shortage, extra_trucks: enough_trucks(catalog, job, effort, shortage) }
     }
   }
@@ -46,7 +46,7 @@ fn best_of_all(catalog: Catalog, job: Job) -> Found {
   Found { blocks: schedule.tightened(catalog, blocks), least_empty: schedule.empty(blocks) }
 }
 
-// Adds trucks until the search itself finds a fit. To know of a schedule that uses them wouldn't
+// Adds trucks until a quick search finds a fit. To know of a schedule that uses them wouldn't
 // do, since a dispatcher who then found those trucks might be refused again.
 fn enough_trucks(catalog: Catalog, job: Job, effort: Effort, first: Shortage) -> List<Int> {
   var extra = if first.is_certain { certainly_lacking(catalog, job) } else { first.extra_trucks }
@@ -54,7 +54,7 @@ fn enough_trucks(catalog: Catalog, job: Job, effort: Effort, first: Shortage) ->
   // A near miss takes seconds to give up on, so each one makes the next step larger.
   var near_misses = 0
   loop {
-    _ = first_fit(catalog, with_trucks(catalog, job, extra), effort) catch shortage {
+    _ = first_fit(catalog, with_trucks(catalog, job, extra), effort, :quick) catch shortage {
       if not shortage.is_certain { near_misses += 1 }
       for yard, count in shortage.extra_trucks { extra[yard] += count * max(near_misses, 1) }
       continue
@@ -83,8 +83,11 @@ fn with_trucks(catalog: Catalog, job: Job, extra: [Int]) -> Job {
   }
 }
 
+// A full search begins with just the steps of a quick one, so it succeeds wherever that does.
+type Depth = quick | full
+
 // The extra trucks in this function's failure are only the next ones to try.
-fn first_fit(catalog: Catalog, job: Job, effort: Effort) -> Found {
+fn first_fit(catalog: Catalog, job: Job, effort: Effort, depth: Depth) -> Found {
   if yard_to_open(catalog, job) is some(yard) {
     fail Shortage {
       is_certain: true,
@@ -103,9 +106,7 @@ fn first_fit(catalog: Catalog, job: Job, effort: Effort) -> Found {
     }
   }
 
-  rounded = rounded_to_fit(staffed.catalog, staffed.job, known, effort)
-  blocks =
-    staffed.widened(rework.improved(staffed.catalog, staffed.job, rounded, Int.max_value(), effort))
+  blocks = staffed.widened(rounded_to_fit(staffed.catalog, staffed.job, known, effort, depth))
   overflow = job.missing_shifts(blocks).map(count => F64(count))
   if overflow.sum() > 0.0 {
     fail Shortage { is_certain, extra_trucks: trucks_to_try(catalog, overflow) }
@@ -127,25 +128,34 @@ fn yard_to_open(catalog: Catalog, job: Job) -> Size? {
 }
 
 // Rounding may use up a yard's shifts, and then be left with loads that only that yard can take. If
-// so, this starts again with more and more of those shifts held back for the end.
-fn rounded_to_fit(catalog: Catalog, job: Job, known: [Workday], effort: Effort) -> List<Block> {
-  var work = 0, reduced = copy job
-  var best = schedule.tightened(catalog, rounding.schedule_for(catalog, job, known, edit work))
-  var missing = job.missing_shifts(best)
-  best = rework.improved(catalog, job, best, Int.max_value(), effort, [:trading])
-  if job.has_shifts_for(best) { return best }
-  for attempt in 1..=6 {
-    if missing.sum() == 0 or work >= effort.steps { break }
-    for yard, count in missing {
+// trading doesn't mend that, this starts again with more and more of those shifts held back for the
+// end. A quick search only does so once.
+fn rounded_to_fit(
+  catalog: Catalog,
+  job: Job,
+  known: [Workday],
+  effort: Effort,
+  depth: Depth,
+) -> List<Block> {
+  var work = 0, reduced = copy job, tried = List<List<Block>>()
+  for attempt in 1..=7 {
+    rounded = rounding.schedule_for(catalog, reduced, known, edit work)
+    blocks = rework.improved(catalog, job, rounded, Int.max_value(), effort, [:trading])
+    if job.has_shifts_for(blocks) { return blocks }
+    for yard, count in job.missing_shifts(blocks) {
       reduced.shifts[yard] = max(reduced.shifts[yard] - attempt * count, 0)
     }
 
-    next = schedule.tightened(catalog, rounding.schedule_for(catalog, reduced, known, edit work))
-    missing = job.missing_shifts(next)
-    if rework.score(job, next) < rework.score(job, best) { best = next }
+    tried.push(blocks)
+    if attempt >= 2 and (depth == :quick or work >= effort.steps) { break }
   }
 
-  best
+  best = tried.min_by(blocks => rework.score(job, blocks)) else panic("there was an attempt")
+  if depth == :quick {
+    best
+  } else {
+    rework.improved(catalog, job, best, Int.max_value(), effort, [:rounding])
+  }
 }
 
 // Returns the trucks that would be busy all week with the shifts that each yard lacks, or else one
