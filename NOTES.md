@@ -27,10 +27,11 @@
     the best plan that fits, or else those words.
 11. The extra trucks that a refusal names are enough.
 12. Each later tour of a truck's day leaves exactly the turnaround after the one before it is home.
-13. A week with no turnaround, or one of 0, gets the same answer as before there were turnarounds.
+13. A week with no turnaround gets the same answer as with one of 0.
 14. Without trucks, no yard listed earlier could drive a tour's loads, in any sequence, with as
     little empty driving.
-15. Listing a yard with no trucks never costs a week its plan, or adds empty driving to the new plan.
+15. Listing a yard with no trucks never costs a week its plan, or adds to the new plan's empty
+    driving.
 
 ## Other rules
 - An order names its forest, and is never supplied from another. A week has a few hundred orders at
@@ -68,4 +69,5 @@
   may be at a yard that has none.
 - A yard with no trucks keeps its heading, and counts for the old plan. An order that only it could
   deliver means "too few trucks".
+- Past 10 loads, there's no limit on how far from the best a plan may be, but its last line is true.
 - The same file always gets the same plan.

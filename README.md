@@ -85,6 +85,10 @@ A nearer yard may be full, so a combined tour only has to beat separate trips fr
 the new plan may drive farther empty than the old one. `--circuits` ignores the trucks and the
 turnaround.
 
+A yard with no trucks keeps its heading, and counts for the old plan. A week that gets a plan with
+such yards left out gets one with them listed, and drives no farther empty. A refusal may name one
+for extra trucks.
+
 A week of up to 10 loads gets the best plan that fits. For more, the search may stop early. If it
 has no plan, it prints one of these, and the week is planned once it has the trucks that are named.
 Up to 10 loads they're the fewest that would do. They may take a yard past the limit of 1,000.
@@ -95,14 +99,24 @@ Up to 10 loads they're the fewest that would do. They may take a yard past the l
 The first means that no plan fits. The second means that one might, and is mostly seen when it would
 take nearly every minute of every shift.
 
-The search starts from the plan that ignores the trucks. These times include making that one, and
-are for made-up weeks with 8 yards, some of them full.
+Past 10 loads, there's no limit on how far from the best a plan may be, and only its last line says
+how far that could be. The worst that was measured drove 4.4% farther empty than the best.
+- That's from 4,000 made-up weeks of 11 or more loads that an exhaustive search could solve, most of
+  them with short hauls and a nearer yard that's full. Of the 3,090 that had a plan, all got one,
+  and all but 3 got the best.
+- For 139 weeks of short hauls with up to 200 orders, a much longer search gained 0.7% at most.
+- The last line is often too cautious in a small week. It allowed for 48% on a plan that was the
+  best.
+
+The search needs the plan that ignores the trucks, and a second one without any yards that have no
+trucks. These times include making those, and are for made-up weeks with 8 yards, some of them full.
+An older or busy machine may take twice as long.
 
 | Orders | A plan | A refusal |
 |-|-|-|
-| 200 | 2 to 20 s | 1 to 30 s |
-| 500, spread over 200 km | About 10 s | 20 s to 1 minute |
-| 500, in one district | 80 s, 1 GB | 5 minutes |
+| 200 | 2 to 25 s | 1 to 30 s |
+| 500, spread over 200 km | 5 to 10 s | 20 to 30 s |
+| 500, in one district | 90 s, 1 GB | 4 to 7 minutes |
 
 ## What's proved
 These hold for every week, given what the JSON library read and the road times that Python returned.
@@ -181,7 +195,11 @@ The proofs rest on these checks. If one fails, the program stops and prints no p
   trucks are enough, that up to 10 loads get the best plan, and the last line's figure. Weeks of up
   to 24 loads and two yards are compared with an exhaustive search, with and without a turnaround.
   Refused weeks are planned again with the extra trucks: small ones both ways, and those of up to
-  200 orders without a turnaround.
+  200 orders one way or the other.
+- That listing a yard with no trucks does no harm, and that where a nearer yard is full, the plan is
+  within 5% of one that's split between the yards by hand. Both use made-up weeks of short hauls.
+- That a week of millions of loads is refused without a crash, and how long a refusal takes. The
+  gate leaves slow/refusal_times.sh to be run by hand.
 - That a turnaround of 0 gives the same plan as none, and that `--circuits` ignores a turnaround.
 - That yards with a shift for each tour that they'd get without trucks drive no farther empty.
 - The order and numbers of tours and shifts, a yard's count of shifts, and taking the first trailer.

@@ -46,8 +46,8 @@ fn best_of_all(catalog: Catalog, job: Job) -> Found {
   Found { blocks: schedule.tightened(catalog, blocks), least_empty: schedule.empty(blocks) }
 }
 
-// Adds trucks until a quick search finds a fit. To know of a schedule that uses them wouldn't
-// do, since a dispatcher who then found those trucks might be refused again.
+// Adds trucks until a quick search finds a fit. To know of a schedule that uses them wouldn't do,
+// since a dispatcher who then found those trucks might be refused again.
 fn enough_trucks(catalog: Catalog, job: Job, effort: Effort, first: Shortage) -> List<Int> {
   var extra = if first.is_certain { certainly_lacking(catalog, job) } else { first.extra_trucks }
 
