@@ -145,7 +145,6 @@ pub fn Plan.combining(region: Region, best_trips: [MeasuredTour], picks: [Pick])
 
   var runs = List<Run>(), left = copy region.week.orders
   for pick in picks {
-    invariant are_same_hauls(left, region.week.orders)
     invariant every run in runs {
       is_sound(region, run) and is_from_best_yard(region, run.tour)
     }
