@@ -33,6 +33,9 @@ pub fn improved(
         and work * method.steps_divisor < effort.steps
         and failures * method.patience_divisor < effort.patience {
       next = reworked(catalog, job, best, method, edit rng, edit work)
+
+      // A schedule that's this far from the best is worth starting the count again for.
+      if method == :trading and 100 * schedule.empty(next) < 99 * schedule.empty(best) { work = 0 }
       failures = if score(job, next) < score(job, best) { 0 } else { failures + 1 }
 
       // A tie is taken too, as it may open the way to a gain.
@@ -78,8 +81,8 @@ fn reworked(
   schedule.tightened(catalog, kept + replanned)
 }
 
-// `free` is each yard's spare shifts. The first of the freed ones is closed if its yard has too
-// few.
+// `free` is each yard's spare shifts. If the first freed one's yard has too few, it tries to close
+// that one.
 fn traded(
   catalog: Catalog,
   freed: [Workday],
@@ -92,8 +95,13 @@ fn traded(
     shifts.grow_by(count.clamp(0, 2), Workday { yard, batches: [] })
   }
 
-  trading.traded(catalog, shifts, free[freed[0].yard] < 0, edit rng, edit work)
-    else freed.map(workday => Block { workday, times: 1 })
+  if free[freed[0].yard] < 0
+      and trading.traded(catalog, shifts, true, edit rng, edit work) is some(blocks) {
+    return blocks
+  }
+
+  // Less empty driving takes less time too, which may let a shift be closed later.
+  trading.traded(catalog, shifts, false, edit rng, edit work) else panic("these shifts fit already")
 }
 
 fn rounded(

@@ -12,8 +12,9 @@ import ./schedule { Batch, Block, Workday }
 const phases = 200
 const trades_per_tour = 20  // in each phase
 
-// If a shift drives a tour more often than this, the rest of those stay as they are.
+// A shift may drive a million tours. Only so many of each, and so many in all, are traded at once.
 const most_copies = 30
+const most_runs = 1000
 
 // A tour has a seat for each load that it could take, which holds that load's order.
 type Seats = [Size?; 3]
@@ -72,7 +73,7 @@ fn Market.new(catalog: Catalog, shifts: [Workday], closes_first: Bool) -> Market
     var batches = List<Batch>()
     for batch in workday.batches {
       tour = batch.tour
-      copies = min(batch.times, most_copies)
+      copies = min(min(batch.times, most_copies), most_runs - market.runs.size)
       seats: Seats = [tour.orders.get(0), tour.orders.get(1), tour.orders.get(2)]
       market.runs.grow_by(copies, Run {
         shift,
