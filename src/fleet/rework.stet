@@ -81,6 +81,9 @@ fn reworked(
   schedule.tightened(catalog, kept + replanned)
 }
 
+// A shift with more tours than this is seldom closed at one go.
+const many_tours = 30
+
 // `free` is each yard's spare shifts. If the first freed one's yard has too few, it tries to close
 // that one.
 fn traded(
@@ -95,13 +98,17 @@ fn traded(
     shifts.grow_by(count.clamp(0, 2), Workday { yard, batches: [] })
   }
 
-  if free[freed[0].yard] < 0
-      and trading.traded(catalog, shifts, true, edit rng, edit work) is some(blocks) {
+  lacks_shifts = free[freed[0].yard] < 0
+  if trading.traded(catalog, shifts, lacks_shifts, edit rng, edit work) is some(blocks) {
     return blocks
   }
 
-  // Less empty driving takes less time too, which may let a shift be closed later.
-  trading.traded(catalog, shifts, false, edit rng, edit work) else panic("these shifts fit already")
+  if freed[0].batches.sum(batch => batch.times) <= many_tours {
+    return freed.map(workday => Block { workday, times: 1 })
+  }
+
+  // It's kept for now, and so are the spare shifts. Less empty driving will make room to close it.
+  trading.traded(catalog, freed, false, edit rng, edit work) else panic("these shifts fit already")
 }
 
 fn rounded(

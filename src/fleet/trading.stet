@@ -4,7 +4,6 @@
 // order has few, those tours want the same ones, and it's left to fill up with poor ones. Trading
 // does best just there. It's simulated annealing: a trade for the worse is sometimes made too, but
 // less and less often. A shift may overrun on the way, at a price that rises until none does.
-import arrays
 import random
 import ./catalog { Candidate, Catalog, Stage }
 import ./schedule { Batch, Block, Workday }
@@ -136,6 +135,7 @@ fn Market.exchange(edit self, before: Run, after: Run) {
   @empty += after.stage.empty - before.stage.empty
 }
 
+// The first one of these suits one load, and the first two suit two.
 const sequences: [[Size; 3]; 6] = [[0, 1, 2], [1, 0, 2], [0, 2, 1], [1, 2, 0], [2, 0, 1], [2, 1, 0]]
 
 // Puts these loads in their cheapest sequence for a shift with this room, if it may drive any.
@@ -149,7 +149,7 @@ fn Market.best_run(self, shift: Size, seats: Seats, room: Int, minute_price: F64
   if count == 0 { return Run { shift } }
   var best: Run? = none, least = F64.infinity()
   for sequence in sequences[..[1, 2, 6][count - 1]] {
-    orders = arrays.map(sequence, at => loads[at])
+    orders = [loads[sequence[0]], loads[sequence[1]], loads[sequence[2]]]
     stage = @catalog.measure(@fixed[shift].yard, orders[..count]) else continue
     cost = F64(stage.empty) + minute_price * F64(max(stage.minutes - room, 0))
     if cost < least {
