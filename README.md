@@ -105,12 +105,14 @@ how far that could be. The worst that was measured drove 4.4% farther empty than
   them with short hauls and a nearer yard that's full. Of the 3,090 that had a plan, all got one,
   and all but 3 got the best.
 - For 139 weeks of short hauls with up to 200 orders, a much longer search gained 0.7% at most.
+- One week of 10,000 short hauls in 168-hour shifts may be worse. Its last line allowed for 7%.
 - The last line is often too cautious in a small week. It allowed for 48% on a plan that was the
   best.
 
 The search needs the plan that ignores the trucks, and a second one without any yards that have no
-trucks. These times include making those, and are for made-up weeks with 8 yards, some of them full.
-An older or busy machine may take twice as long.
+trucks. These times include making those, and are for made-up weeks with 8 yards, some of them full,
+and 14-hour shifts. With short hauls and shifts of 24 hours or more, 200 orders can take a minute or
+so. An older or busy machine may take twice as long.
 
 | Orders | A plan | A refusal |
 |-|-|-|
@@ -199,7 +201,7 @@ The proofs rest on these checks. If one fails, the program stops and prints no p
 - That listing a yard with no trucks does no harm, and that where a nearer yard is full, the plan is
   within 5% of one that's split between the yards by hand. Both use made-up weeks of short hauls.
 - That a week of millions of loads is refused without a crash, and how long a refusal takes. The
-  gate leaves slow/refusal_times.sh to be run by hand.
+  scripts in slow/ are run by hand.
 - That a turnaround of 0 gives the same plan as none, and that `--circuits` ignores a turnaround.
 - That yards with a shift for each tour that they'd get without trucks drive no farther empty.
 - The order and numbers of tours and shifts, a yard's count of shifts, and taking the first trailer.
