@@ -199,6 +199,49 @@ test "a tie goes to the yard listed first, but 0.2 km less empty still wins" wit
   })
 }
 
+test "a tour may take three loads, of three orders or of one" with scenarios {
+  name = each("three-mills", "one-order")
+  with_tool(() => {
+    expect run_command("-", input: example("{name}.json"))
+      == CommandResult { stdout: example("{name}.txt") }
+  })
+}
+
+test "--circuits lists every set of loads that saves, if it fits the shift" with scenarios {
+  with_tool(() => {
+    input = example("three-mills.json")
+    expect run_command("--circuits -", input: input)
+      == CommandResult { stdout: example("three-mills-circuits.txt") }
+    expect run_command("--circuits -", input: input.replace("660", "300"))
+      == CommandResult { stdout: "No circuit saves empty driving.\n" }
+  })
+}
+
+test "a refusal names each yard that lacks trucks, unless an order is at fault" with scenarios {
+  (shift_minutes, message) = each(
+    ("300", "too few trucks: 2 more trucks at Westby and 1 more truck at Easton would be enough"),
+    (
+      "209",
+      "can't deliver sawlogs from Pine Ridge to Westby: "
+        + "the quickest trip takes 3:30, and the shift is 3:29",
+    ),
+  )
+
+  with_tool(() => {
+    input = example("refused/two-yards-lack-trucks.json").replace("300", shift_minutes)
+    expect run_command("-", input: input)
+      == CommandResult { exit_code: 1, stderr: "loaded-both-ways: {message}\n" }
+  })
+}
+
+test "an order that's listed twice ends with 2" with scenarios {
+  message = "the order for sawlogs from Pine Ridge to East Sawmill is listed twice"
+  with_tool(() => {
+    expect run_command("-", input: example("bad-input/repeated-order.json"))
+      == CommandResult { exit_code: 2, stderr: "loaded-both-ways: {message}\n" }
+  })
+}
+
 fn truck_example(name: Str) -> Text { example("trucks/{name}") }
 
 test "each example with trucks gets the plan that's kept beside it" with scenarios {
@@ -213,6 +256,7 @@ test "each example with trucks gets the plan that's kept beside it" with scenari
     "truckless-yard-long-day",
     "turnaround",
     "turnaround-longest-first",
+    "turnaround-outlasts-shift",
     "turnaround-two-yards",
   )
 
