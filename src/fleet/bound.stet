@@ -13,16 +13,16 @@ pub fn most_empty(catalog: Catalog, job: Job) -> Int {
   var most = 0
   for order, count in job.loads {
     if count == 0 { continue }
-    longest =
-      catalog.trips(order).map(trip => trip.1.empty).max() else panic("every order has a trip")
+    longest = catalog.trips(job.yards, order).map(trip => trip.1.empty).max()
+      else panic("every order has a trip")
     most += count * longest
   }
 
   most
 }
 
-// Takes the most that a shift from each yard makes. No schedule has fewer extra trucks than the
-// result, and none without extra trucks drives less empty.
+// Takes the most that a shift from each yard makes. No schedule for the job's yards has fewer extra
+// trucks than the result, and none without extra trucks drives less empty.
 pub fn at_prices(catalog: Catalog, job: Job, prices: [Int], profits: [i128]) -> Cost {
   var least = i128(0)
   for order, count in job.loads { least += i128(prices[order]) * count }

@@ -99,10 +99,10 @@ pub fn Catalog.measure(self, yard: Size, orders: [Size]) -> Stage? {
   Stage { minutes, empty }
 }
 
-// Returns each yard that can take a load of this order on its own, and the trip.
-pub fn Catalog.trips(self, order: Size) -> List<(Size, Candidate)> {
+// Returns each of these yards that can take a load of this order on its own, and the trip.
+pub fn Catalog.trips(self, yards: [Size], order: Size) -> List<(Size, Candidate)> {
   var trips = List<(Size, Candidate)>()
-  for yard in 0..@yards.size {
+  for yard in yards {
     if @tour(yard, [order]) is some(trip) { trips.push((yard, trip)) }
   }
 

@@ -24,11 +24,7 @@ pub fn fit(region: Region, unlimited: Unlimited) -> Dispatch {
 
   yards = region.week.yards
   catalog = Catalog.new(region)
-  job = Job {
-    loads: region.week.orders.map(order => Int(order.loads)),
-    shifts: region.week.shifts(),
-  }
-
+  job = Job.new(region.week.orders.map(order => Int(order.loads)), region.week.shifts())
   found = best_schedule(region, catalog, job, packed(region, catalog, unlimited)) catch shortage {
     extra = List.filled_by(yards.size, at => (yards[at].name, shortage.extra_trucks[at]))
     fail NoPlan {
@@ -47,19 +43,19 @@ pub fn fit(region: Region, unlimited: Unlimited) -> Dispatch {
 // The search goes just as it would if the yards that have no trucks weren't listed, so it starts
 // from a plan that's made without them.
 fn best_schedule(region: Region, catalog: Catalog, job: Job, unlimited: Found) -> Found {
-  if not job.shifts.has(0) { return search.run(catalog, job, unlimited) }
+  if job.yards.size == region.week.yards.size { return search.run(catalog, job, unlimited) }
 
   // The plan that was made with them may give them no tours, and happen to be better.
-  start = without_truckless_yards(region, catalog)
+  start = without_truckless_yards(region, catalog, job)
   if not job.has_shifts_for(unlimited.blocks) { return search.run(catalog, job, start) }
   found = search.run(catalog, job, start) catch _ { return unlimited }
   if schedule.empty(found.blocks) <= schedule.empty(unlimited.blocks) { found } else { unlimited }
 }
 
 // Returns none if the other yards can't deliver every order.
-fn without_truckless_yards(region: Region, catalog: Catalog) -> Found? {
+fn without_truckless_yards(region: Region, catalog: Catalog, job: Job) -> Found? {
   var staffed = copy region
-  staffed.week.yards.retain(yard => yard.trucks != 0)
+  staffed.week.yards = job.yards.map(yard => region.week.yards[yard])
   var best_trips = List<MeasuredTour>()
   for order in staffed.week.orders { best_trips.push(try staffed.best_tour([order.haul()])) }
   packed(region, catalog, Unlimited.new(staffed, best_trips))

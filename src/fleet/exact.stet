@@ -15,12 +15,14 @@ pub fn best(catalog: Catalog, job: Job, edit work: Int) -> List<Block> {
 
   var loads = List<Size>()
   for order, count in job.loads { loads.grow_by(count, order) }
-  work += job.shifts.size * (20_000 + 20 * Int(3).pow(loads.size))
+  work += job.yards.size * (20_000 + 20 * Int(3).pow(loads.size))
 
-  workdays = List.filled_by(job.shifts.size, yard => best_workdays(catalog, yard, loads))
+  workdays = Map.of(job.yards, yard => (yard, best_workdays(catalog, yard, loads)))
   var best = List<Partial?>.filled(1 << loads.size, none)
   best[0] = Partial { cost: Cost { extra_trucks: 0, empty: 0 }, shifts: [] }
-  for yard, free in job.shifts {
+  for yard in job.yards {
+    free = job.shifts[yard]
+
     // These use the earlier yards as they like, and just `used` of this yard's shifts.
     var layer = copy best
     for used in 0..loads.size {

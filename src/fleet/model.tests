@@ -89,10 +89,12 @@ pub fn least_empty(region: Region, extra: [Int] = [0, 0]) -> Int? {
   least.get(job_of(region).loads)
 }
 
+// Every yard may be given tours, even one that has no trucks.
 pub fn job_of(region: Region) -> Job {
   Job {
     loads: region.week.orders.map(order => Int(order.loads)),
     shifts: region.week.yards.map(yard => Int(yard.trucks else 0) * (region.week.days else 0)),
+    yards: List.filled_by(region.week.yards.size, yard => Size(yard)),
   }
 }
 

@@ -43,17 +43,17 @@ pub fn solve(
   for _ in 0..goal.most_rounds {
     program.optimize(edit work)
     prices = program.load_prices()
-    var profits = List<i128>(), newcomers = List<Workday>()
-    for yard in 0..job.shifts.size {
+    var profits = List.filled(job.shifts.size, i128(0)), newcomers = List<Workday>()
+    for yard in job.yards {
       price = program.shift_price(yard)
       rate = price / max(catalog.shift_minutes, 1)
       found = offers.find(catalog, yard, job.loads, prices, rate, edit work)
       knapsack = Knapsack.new(yard, catalog.shift_minutes, job.loads, found, edit work)
-      profits.push(knapsack.most_profit())
+      profits[yard] = knapsack.most_profit()
       to_beat = price + program.whole_price(program.least_gain()) + 1
       newcomers += knapsack.best_workdays(
         to_beat,
-        5 + program.yard_row / 8,
+        5 + program.order_count / 8,
         goal.is_strict,
         edit work,
       )
@@ -74,7 +74,8 @@ data Column { use: Use, cost: F64, usage: List<(Size, F64)> }
 
 type Program {
   order_rows: List<Size?>,  // each order that has loads has a row
-  yard_row: Size,           // the first yard's
+  yard_rows: List<Size?>,   // and so has each of the job's yards
+  order_count: Size,        // of those that have rows
   rows: List<Int>,
   columns: List<Column>,
   basis: Basis<Size>,
@@ -93,17 +94,21 @@ fn Program.new(catalog: Catalog, job: Job) -> Program {
     rows.push(count)
   }
 
-  yard_row = rows.size
-  for count in job.shifts {
+  order_count = rows.size
+  var yard_rows = List<Size?>.filled(job.shifts.size, none), overflows = List<Column>()
+  for yard in job.yards {
+    yard_rows[yard] = rows.size
     columns.push(Column { use: :idle, cost: 0.0, usage: [(rows.size, 1.0)] })
-    rows.push(count)
+    overflows.push(Column { use: :overflow(yard), cost: penalty, usage: [(rows.size, -1.0)] })
+    rows.push(job.shifts[yard])
   }
 
-  for yard in 0..job.shifts.size {
-    columns.push(Column { use: :overflow(yard), cost: penalty, usage: [(yard_row + yard, -1.0)] })
-  }
+  columns += overflows
+  Program { order_rows, yard_rows, order_count, basis: first_basis(rows), rows, columns, penalty }
+}
 
-  Program { order_rows, yard_row, basis: first_basis(rows), rows, columns, penalty }
+fn Program.yard_row(self, yard: Size) -> Size {
+  @yard_rows[yard] else panic("only the job's yards are given tours")
 }
 
 // Nothing is delivered, and every shift is idle.
@@ -112,7 +117,7 @@ fn first_basis(rows: [Int]) -> Basis<Size> {
 }
 
 fn Program.add(edit self, workday: Workday) {
-  var usage: List<(Size, F64)> = [(@yard_row + workday.yard, 1.0)]
+  var usage: List<(Size, F64)> = [(@yard_row(workday.yard), 1.0)]
   for order, count in workday.loads() { usage.push((@order_rows[order] else return, F64(count))) }
 
   @columns.push(Column { use: :drive(workday), cost: F64(workday.empty()), usage })
@@ -165,7 +170,7 @@ fn Program.load_prices(self) -> List<Int> {
 }
 
 fn Program.shift_price(self, yard: Size) -> Int {
-  max(@whole_price(-@basis.prices[@yard_row + yard]), 0)
+  max(@whole_price(-@basis.prices[@yard_row(yard)]), 0)
 }
 
 // Any prices give a true limit, so those that rounding errors have run away with are cut back.
@@ -182,7 +187,7 @@ fn Program.promising_workdays(self) -> List<Workday> {
 }
 
 fn Program.solution(self, least: Cost) -> Relaxation {
-  var shares = List<Share>(), overflow = List.filled(@rows.size - @yard_row, 0.0)
+  var shares = List<Share>(), overflow = List.filled(@yard_rows.size, 0.0)
   for row, times in @basis.exact_amounts(@rows) {
     if times <= tolerance { continue }
     match @columns[@basis.columns[row]].use {

@@ -53,3 +53,18 @@ test "however huge the week, no share or lack of shifts is more than the loads" 
     for yard, lacking in relaxed.overflow { job.shifts[yard] += lacking.to_int() else 0 }
   }
 }
+
+test "a yard that's left out of the job might as well not be listed" (seed: u32) {
+  var region = samples.region_of(samples.short_hauls(seed, 8, 0, 1))
+  loads = model.job_of(region).loads
+  var known = List<Workday>(), work = 0, known_unlisted = List<Workday>(), work_unlisted = 0
+  listed = solve(Catalog.new(region), Job.new(loads, [0, 1]), :limit, edit known, edit work)
+
+  region.week.yards.remove(0)
+  job = Job.new(loads, [1])
+  unlisted = solve(Catalog.new(region), job, :limit, edit known_unlisted, edit work_unlisted)
+  expect listed.least == unlisted.least and work == work_unlisted
+  expect listed.overflow == [0.0, unlisted.overflow[0]]
+  expect listed.shares.map(share => (share.workday.batches, share.times))
+    == unlisted.shares.map(share => (share.workday.batches, share.times))
+}

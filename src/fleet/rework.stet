@@ -75,7 +75,7 @@ fn reworked(
 
   replanned = match method {
     :trading => traded(catalog, freed, free, edit rng, edit work)
-    :rounding => rounded(catalog, job.loads.size, freed, job.free_shifts(kept), edit work)
+    :rounding => rounded(catalog, job, freed, job.free_shifts(kept), edit work)
   }
 
   schedule.tightened(catalog, kept + replanned)
@@ -113,19 +113,19 @@ fn traded(
 
 fn rounded(
   catalog: Catalog,
-  order_count: Size,
+  job: Job,
   freed: [Workday],
   free: [Int],
   edit work: Int,
 ) -> List<Block> {
-  var loads = List.filled(order_count, 0)
+  var loads = List.filled(job.loads.size, 0)
   for workday in freed {
     for order, count in workday.loads() { loads[order] += count }
   }
 
   rounding.schedule_for(
     catalog,
-    Job { loads, shifts: free.map(count => max(count, 0)) },
+    Job { ..job, loads, shifts: free.map(count => max(count, 0)) },
     freed,
     edit work,
   )

@@ -57,8 +57,8 @@ fn separate_trips(catalog: Catalog, job: Job) -> List<Block> {
   var blocks = List<Block>()
   for order, times in job.loads {
     if times == 0 { continue }
-    (yard, tour) =
-      catalog.trips(order).min_by(trip => trip.1.empty) else panic("every order has a trip")
+    trips = catalog.trips(job.yards, order)
+    (yard, tour) = trips.min_by(trip => trip.1.empty) else panic("every order has a trip")
     blocks += schedule.pack(catalog, yard, [Batch { tour, times }])
   }
 

@@ -11,8 +11,10 @@ pub data Workday { yard: Size, batches: List<Batch> }
 // A workday that takes up `times` of its yard's shifts.
 pub data Block { workday: Workday, times: Int }
 
-// Each order's loads that need delivering, and each yard's shifts that are free for them.
-pub data Job { loads: List<Int>, shifts: List<Int> }
+// Each order's loads that need delivering, and each yard's shifts that are free for them. A yard is
+// always known by its position in the week. Only those in `yards` may be given tours, and a search
+// goes just as it would if no others were listed.
+pub data Job { loads: List<Int>, shifts: List<Int>, yards: List<Size> }
 
 // A schedule may use trucks that the yards don't have, and the search then names them in its
 // refusal. It's better if it has fewer of those, and after that if it drives less empty.
@@ -36,6 +38,17 @@ pub fn Workday.loads(self) -> Map<Size, Int> {
 // How many times it can be driven if the orders have these loads.
 pub fn Workday.times_possible(self, left: [Int]) -> Int {
   @loads().map((order, count) => left[order] / count).min() else panic("a workday has a tour")
+}
+
+// Leaves out the yards that have no shifts, so that they can't lead a search astray.
+pub fn Job.new(take loads: List<Int>, take shifts: List<Int>) -> Job {
+  yards = List.filled_by(shifts.size, yard => Size(yard)).filter(yard => shifts[yard] > 0)
+  Job { loads, shifts, yards }
+}
+
+// Lets them back in, as one that has no trucks may be the best place for extra ones.
+pub fn Job.with_every_yard(self) -> Job {
+  Job { ..self, yards: List.filled_by(@shifts.size, yard => Size(yard)) }
 }
 
 // How many shifts each yard has left after these blocks, which is negative if it has too few.

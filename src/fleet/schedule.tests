@@ -47,7 +47,7 @@ test "tightening keeps every tour, adds no shift and leaves no two to join" (see
 }
 
 test "an extra truck works every day" {
-  job = Job { loads: [], shifts: [10] }
+  job = Job.new([], [10])
   (shifts, trucks) = each((3, 0), (10, 0), (11, 1), (15, 1), (16, 2))
   expect cost(one_yard(), job, [block([400], shifts)])
     == Cost { extra_trucks: trucks, empty: 400 * shifts }

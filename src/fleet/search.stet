@@ -5,7 +5,6 @@ import ./relaxation
 import ./rework { Effort }
 import ./rounding
 import ./schedule { Block, Job, Workday }
-import ./staffed { Staffed }
 
 // A schedule, and a limit: none that fits the trucks drives less empty than `least_empty`.
 pub data Found { blocks: List<Block>, least_empty: Int }
@@ -16,7 +15,7 @@ pub data Shortage { is_certain: Bool, extra_trucks: List<Int> }
 // `start` is what's known without regard to the trucks. If it fits them, the result is no worse. If
 // this fails, it succeeds from any start once the yards have the extra trucks that it names.
 pub fn run(catalog: Catalog, job: Job, start: Found?, effort: Effort = Effort {}) -> Found {
-  if job.loads.sum() <= exact.most_loads { return best_of_all(catalog, job) }
+  if job.loads.sum() <= exact.most_loads { return best_of_all(catalog, job.with_every_yard()) }
 
   first = if start is some(known) and job.has_shifts_for(known.blocks) {
     copy known
@@ -27,15 +26,7 @@ pub fn run(catalog: Catalog, job: Job, start: Found?, effort: Effort = Effort {}
   }
 
   least_empty = max(first.least_empty, start?.least_empty else 0)
-  staffed = Staffed.new(catalog, job)
-  blocks = rework.improved(
-    staffed.catalog,
-    staffed.job,
-    staffed.narrowed(first.blocks),
-    least_empty,
-    effort,
-  )
-  Found { blocks: staffed.widened(blocks), least_empty }
+  Found { blocks: rework.improved(catalog, job, first.blocks, least_empty, effort), least_empty }
 }
 
 fn best_of_all(catalog: Catalog, job: Job) -> Found {
@@ -69,18 +60,18 @@ fn enough_trucks(catalog: Catalog, job: Job, effort: Effort, first: Shortage) ->
 fn certainly_lacking(catalog: Catalog, job: Job) -> List<Int> {
   var extra = List.filled(job.shifts.size, 0), known = List<Workday>(), work = 0
   loop {
-    relaxed =
-      relaxation.solve(catalog, with_trucks(catalog, job, extra), :limit, edit known, edit work)
+    enlarged = with_trucks(catalog, job, extra).with_every_yard()
+    relaxed = relaxation.solve(catalog, enlarged, :limit, edit known, edit work)
     if not relaxed.is_short() { return extra }
     for yard, count in trucks_to_try(catalog, relaxed.overflow) { extra[yard] += count }
   }
 }
 
 fn with_trucks(catalog: Catalog, job: Job, extra: [Int]) -> Job {
-  Job {
-    ..job,
-    shifts: List.filled_by(extra.size, yard => job.shifts[yard] + extra[yard] * catalog.days),
-  }
+  Job.new(
+    job.loads,
+    List.filled_by(extra.size, yard => job.shifts[yard] + extra[yard] * catalog.days),
+  )
 }
 
 // A full search begins with just the steps of a quick one, so it succeeds wherever that does.
@@ -95,18 +86,14 @@ fn first_fit(catalog: Catalog, job: Job, effort: Effort, depth: Depth) -> Found 
     }
   }
 
-  staffed = Staffed.new(catalog, job)
   var known = List<Workday>(), work = 0
-  relaxed = relaxation.solve(staffed.catalog, staffed.job, :limit, edit known, edit work)
+  relaxed = relaxation.solve(catalog, job, :limit, edit known, edit work)
   is_certain = relaxed.least.extra_trucks > 0
   if relaxed.is_short() {
-    fail Shortage {
-      is_certain,
-      extra_trucks: trucks_to_try(catalog, staffed.spread(relaxed.overflow)),
-    }
+    fail Shortage { is_certain, extra_trucks: trucks_to_try(catalog, relaxed.overflow) }
   }
 
-  blocks = staffed.widened(rounded_to_fit(staffed.catalog, staffed.job, known, effort, depth))
+  blocks = rounded_to_fit(catalog, job, known, effort, depth)
   overflow = job.missing_shifts(blocks).map(count => F64(count))
   if overflow.sum() > 0.0 {
     fail Shortage { is_certain, extra_trucks: trucks_to_try(catalog, overflow) }
@@ -118,8 +105,8 @@ fn first_fit(catalog: Catalog, job: Job, effort: Effort, depth: Depth) -> Found 
 // If only yards that have no shifts could deliver some order, returns the nearest of them.
 fn yard_to_open(catalog: Catalog, job: Job) -> Size? {
   for order, count in job.loads {
-    trips = catalog.trips(order)
-    if count > 0 and trips.all(((yard, _)) => job.shifts[yard] == 0) {
+    if count > 0 and catalog.trips(job.yards, order).is_empty() {
+      trips = catalog.trips(job.with_every_yard().yards, order)
       return (trips.min_by(trip => trip.1.empty) else panic("every order has a trip")).0
     }
   }

@@ -15,7 +15,7 @@ const brief = Effort { patience: 5 }
 fn poor_start(catalog: Catalog, job: Job) -> Found {
   var blocks = List<Block>()
   for order, times in job.loads {
-    (yard, tour) = catalog.trips(order)[0]
+    (yard, tour) = catalog.trips(job.with_every_yard().yards, order)[0]
     blocks += schedule.pack(catalog, yard, [schedule.Batch { tour, times }])
   }
 
@@ -34,7 +34,7 @@ test "a search that may stop early says nothing that the model doesn't bear out"
   }
 
   catalog = Catalog.new(region)
-  job = model.job_of(region)
+  job = Job.new(model.job_of(region).loads, model.job_of(region).shifts)
   found = run(catalog, job, poor_start(catalog, job), brief) catch shortage {
     if shortage.is_certain { expect model.least_empty(region) is none }
     expect model.least_empty(region, shortage.extra_trucks) is not none
@@ -50,12 +50,13 @@ test "a search that may stop early says nothing that the model doesn't bear out"
 test "a refused week is planned once it has the trucks that were named" (seed: u32) {
   region = samples.fleet_region(seed, 6, each(3, 40), true)
   catalog = Catalog.new(region)
-  var job = model.job_of(region)
-  for edit shifts in job.shifts { shifts /= 3 }
+  loads = model.job_of(region).loads
+  var shifts = model.job_of(region).shifts.map(count => count / 3)
+  job = Job.new(loads, shifts)
   start = poor_start(catalog, job)
   _ = run(catalog, job, start, brief) catch shortage {
-    for yard, count in shortage.extra_trucks { job.shifts[yard] += count * catalog.days }
-    expect run(catalog, job, start, brief) succeeds
+    for yard, count in shortage.extra_trucks { shifts[yard] += count * catalog.days }
+    expect run(catalog, Job.new(loads, shifts), start, brief) succeeds
     return
   }
 }
@@ -86,7 +87,7 @@ test "where a nearer yard is full, the search comes within 5% of a split by hand
   (near_shifts, near_empty) = alone(region, 0, orders[..count])
   (far_shifts, far_empty) = alone(region, 1, orders[count..])
 
-  job = Job { ..model.job_of(region), shifts: [near_shifts, far_shifts] }
+  job = Job.new(model.job_of(region).loads, [near_shifts, far_shifts])
   found = run(Catalog.new(region), job, none, brief)
   expect 100 * schedule.empty(found.blocks) <= 105 * (near_empty + far_empty)
 }

@@ -22,7 +22,7 @@ test "trading keeps every load, and adds no empty driving unless it closes a shi
   }
 
   model.expect_delivers(catalog, job, blocks)
-  var offered = Job { loads: [], shifts: [0, 0] }
+  var offered = Job.new([], [0, 0])
   for workday in shifts[Int(closes_first)..] { offered.shifts[workday.yard] += 1 }
   expect offered.has_shifts_for(blocks.filter(block => block.workday.minutes() > 0))
   expect closes_first or schedule.empty(blocks) <= schedule.empty(start)
