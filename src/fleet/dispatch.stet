@@ -6,6 +6,7 @@ import ../tours { MeasuredTour, Region }
 import ../unlimited { Unlimited }
 import ../week { Km, Name }
 import ./catalog { Catalog }
+import ./hiring
 import ./schedule { Batch, Block, Job }
 import ./search { Found }
 
@@ -26,7 +27,8 @@ pub fn fit(region: Region, unlimited: Unlimited) -> Dispatch {
   catalog = Catalog.new(region)
   job = Job.new(region.week.orders.map(order => Int(order.loads)), region.week.shifts())
   found = best_schedule(region, catalog, job, packed(region, catalog, unlimited)) catch shortage {
-    extra = List.filled_by(yards.size, at => (yards[at].name, shortage.extra_trucks[at]))
+    enough = hiring.enough_trucks(catalog, job, shortage)
+    extra = List.filled_by(yards.size, at => (yards[at].name, enough[at]))
     fail NoPlan {
       is_certain: shortage.is_certain,
       extra_trucks: extra.filter(((_, count)) => count > 0),

@@ -4,14 +4,16 @@ import ./catalog { Candidate, Catalog }
 import ./frontier { Frontier, Way }
 import ./schedule { Batch, Block, Cost, Job, Workday }
 
-pub const most_loads = 10
+const most_loads = 10
+
+pub fn can_solve(job: Job) -> Bool { job.loads.sum() <= most_loads }
 
 // The best known way to deliver a set of loads. Each shift is a yard and the set that it takes.
 data Partial { cost: Cost, shifts: List<(Size, Int)> }
 
 // The result has the fewest extra trucks that any schedule has, and of those the least empty.
 pub fn best(catalog: Catalog, job: Job, edit work: Int) -> List<Block> {
-  require job.loads.sum() <= most_loads
+  require can_solve(job)
 
   var loads = List<Size>()
   for order, count in job.loads { loads.grow_by(count, order) }

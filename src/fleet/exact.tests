@@ -1,4 +1,5 @@
 import ../samples
+import ./hiring
 import ./model
 
 test "a few loads get the fewest extra trucks, and then the least empty driving" (
@@ -13,9 +14,9 @@ test "a few loads get the fewest extra trucks, and then the least empty driving"
   blocks = best(catalog, job, edit work)
   model.expect_delivers(catalog, job, blocks)
 
-  cost = schedule.cost(catalog, job, blocks)
-  expect model.least_empty(region, schedule.extra_trucks(catalog, job, blocks)) == cost.empty
-  for first in 0..cost.extra_trucks {
-    expect model.least_empty(region, [first, cost.extra_trucks - 1 - first]) is none
+  extra = hiring.trucks_for(catalog, job.missing_shifts(blocks))
+  expect model.least_empty(region, extra) == schedule.empty(blocks)
+  for first in 0..extra.sum() {
+    expect model.least_empty(region, [first, extra.sum() - 1 - first]) is none
   }
 }

@@ -15,7 +15,7 @@ pub fn schedule_for(
   edit work: Int,
 ) -> List<Block> {
   var blocks = List<Block>()
-  while job.loads.sum() > exact.most_loads {
+  while not exact.can_solve(job) {
     shares = relaxation.solve(catalog, job, :strict, edit known, edit work).shares
 
     // There's a share unless rounding errors stopped the solver.

@@ -51,6 +51,15 @@ pub fn Job.with_every_yard(self) -> Job {
   Job { ..self, yards: List.filled_by(@shifts.size, yard => Size(yard)) }
 }
 
+// Returns the first order with loads that none of the job's yards can deliver.
+pub fn Job.stranded_order(self, catalog: Catalog) -> Size? {
+  for order, count in @loads {
+    if count > 0 and catalog.trips(@yards, order).is_empty() { return order }
+  }
+
+  none
+}
+
 // How many shifts each yard has left after these blocks, which is negative if it has too few.
 pub fn Job.free_shifts(self, blocks: [Block]) -> List<Int> {
   var free = copy @shifts
@@ -64,16 +73,7 @@ pub fn Job.missing_shifts(self, blocks: [Block]) -> List<Int> {
 
 pub fn Job.has_shifts_for(self, blocks: [Block]) -> Bool { @missing_shifts(blocks).sum() == 0 }
 
-// How many more trucks each yard needs for these blocks.
-pub fn extra_trucks(catalog: Catalog, job: Job, blocks: [Block]) -> List<Int> {
-  job.missing_shifts(blocks).map(count => count.ceil_div(catalog.days))
-}
-
 pub fn empty(blocks: [Block]) -> Int { blocks.sum(block => block.times * block.workday.empty()) }
-
-pub fn cost(catalog: Catalog, job: Job, blocks: [Block]) -> Cost {
-  Cost { extra_trucks: extra_trucks(catalog, job, blocks).sum(), empty: empty(blocks) }
-}
 
 // Returns each of a yard's tours once, with the longest first.
 pub fn tours_of(blocks: [Block], yard: Size) -> List<Batch> {

@@ -46,9 +46,9 @@ test "tightening keeps every tour, adds no shift and leaves no two to join" (see
   }
 }
 
-test "an extra truck works every day" {
+test "shifts are missing once a yard has used all of its own" {
   job = Job.new([], [10])
-  (shifts, trucks) = each((3, 0), (10, 0), (11, 1), (15, 1), (16, 2))
-  expect cost(one_yard(), job, [block([400], shifts)])
-    == Cost { extra_trucks: trucks, empty: 400 * shifts }
+  (shifts, missing) = each((3, 0), (10, 0), (11, 1), (15, 5), (16, 6))
+  blocks = [block([400], shifts)]
+  expect job.missing_shifts(blocks) == [missing] and empty(blocks) == 400 * shifts
 }

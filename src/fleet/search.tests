@@ -7,12 +7,13 @@ import ../tours { Region }
 import ../trips
 import ../week { Order, Week }
 import ./catalog { Candidate }
+import ./hiring
 import ./model
 
-const brief = Effort { patience: 5 }
+pub const brief = Effort { patience: 5 }
 
 // Puts every load on a trip of its own, from the first yard that can take it.
-fn poor_start(catalog: Catalog, job: Job) -> Found {
+pub fn poor_start(catalog: Catalog, job: Job) -> Found {
   var blocks = List<Block>()
   for order, times in job.loads {
     (yard, tour) = catalog.trips(job.with_every_yard().yards, order)[0]
@@ -37,7 +38,8 @@ test "a search that may stop early says nothing that the model doesn't bear out"
   job = Job.new(model.job_of(region).loads, model.job_of(region).shifts)
   found = run(catalog, job, poor_start(catalog, job), brief) catch shortage {
     if shortage.is_certain { expect model.least_empty(region) is none }
-    expect model.least_empty(region, shortage.extra_trucks) is not none
+    extra = hiring.enough_trucks(catalog, job, shortage, brief)
+    expect model.least_empty(region, extra) is not none
     return
   }
 
@@ -45,20 +47,6 @@ test "a search that may stop early says nothing that the model doesn't bear out"
   expect job.free_shifts(found.blocks).all(free => free >= 0)
   best = model.least_empty(region) else panic("the model missed a plan")
   expect found.least_empty <= best <= schedule.empty(found.blocks)
-}
-
-test "a refused week is planned once it has the trucks that were named" (seed: u32) {
-  region = samples.fleet_region(seed, 6, each(3, 40), true)
-  catalog = Catalog.new(region)
-  loads = model.job_of(region).loads
-  var shifts = model.job_of(region).shifts.map(count => count / 3)
-  job = Job.new(loads, shifts)
-  start = poor_start(catalog, job)
-  _ = run(catalog, job, start, brief) catch shortage {
-    for yard, count in shortage.extra_trucks { shifts[yard] += count * catalog.days }
-    expect run(catalog, Job.new(loads, shifts), start, brief) succeeds
-    return
-  }
 }
 
 // Plans these orders for one yard alone, without the search for trucks. Returns the shifts that it
