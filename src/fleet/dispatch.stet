@@ -26,7 +26,7 @@ pub fn fit(region: Region, unlimited: Unlimited) -> Dispatch {
   yards = region.week.yards
   catalog = Catalog.new(region)
   job = Job.new(region.week.orders.map(order => Int(order.loads)), region.week.shifts())
-  found = best_schedule(region, catalog, job, packed(region, catalog, unlimited)) catch shortage {
+  found = best_schedule(region, catalog, job, unlimited) catch shortage {
     enough = hiring.enough_trucks(catalog, job, shortage)
     extra = List.filled_by(yards.size, at => (yards[at].name, enough[at]))
     fail NoPlan {
@@ -42,25 +42,28 @@ pub fn fit(region: Region, unlimited: Unlimited) -> Dispatch {
   Dispatch { roster: roster.checked(plan, groups), shortfall: plan.empty() - least, plan }
 }
 
-// The search goes just as it would if the yards that have no trucks weren't listed, so it starts
-// from a plan that's made without them.
-fn best_schedule(region: Region, catalog: Catalog, job: Job, unlimited: Found) -> Found {
-  if job.yards.size == region.week.yards.size { return search.run(catalog, job, unlimited) }
+// There are two schedules to choose from, and the search's wins a tie:
+// - The search's, which is just as it would be if the yards with no trucks weren't listed.
+// - The plan that ignores the trucks, if it fits them. That was made with every yard, so in a large
+//   week it may happen to be better, even though it gives the truckless ones no tours.
+fn best_schedule(region: Region, catalog: Catalog, job: Job, unlimited: Unlimited) -> Found {
+  ignoring_trucks = packed(region, catalog, unlimited)
+  rival: Found? = if job.has_shifts_for(ignoring_trucks.blocks) { ignoring_trucks } else { none }
 
-  // The plan that was made with them may give them no tours, and happen to be better.
-  start = without_truckless_yards(region, catalog, job)
-  if not job.has_shifts_for(unlimited.blocks) { return search.run(catalog, job, start) }
-  found = search.run(catalog, job, start) catch _ { return unlimited }
-  if schedule.empty(found.blocks) <= schedule.empty(unlimited.blocks) { found } else { unlimited }
+  leaves_yards_out = job.yards.size < region.week.yards.size
+  start = if leaves_yards_out { planned_for(job.yards, region, catalog) } else { ignoring_trucks }
+  searched = search.run(catalog, job, start) catch shortage { return rival else fail shortage }
+
+  if rival is some(other) and other.empty() < searched.empty() { other } else { searched }
 }
 
-// Returns none if the other yards can't deliver every order.
-fn without_truckless_yards(region: Region, catalog: Catalog, job: Job) -> Found? {
-  var staffed = copy region
-  staffed.week.yards = job.yards.map(yard => region.week.yards[yard])
+// Plans the week for just these yards, ignoring their trucks, if they can deliver every order.
+fn planned_for(yards: [Size], region: Region, catalog: Catalog) -> Found? {
+  var smaller = copy region
+  smaller.week.yards = yards.map(yard => region.week.yards[yard])
   var best_trips = List<MeasuredTour>()
-  for order in staffed.week.orders { best_trips.push(try staffed.best_tour([order.haul()])) }
-  packed(region, catalog, Unlimited.new(staffed, best_trips))
+  for order in smaller.week.orders { best_trips.push(try smaller.best_tour([order.haul()])) }
+  packed(region, catalog, Unlimited.new(smaller, best_trips))
 }
 
 // Puts a plan's tours into shifts, however many each yard then needs.

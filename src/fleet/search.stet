@@ -9,6 +9,8 @@ import ./schedule { Block, Job, Workday }
 // A schedule, and a limit: none that fits the trucks drives less empty than `least_empty`.
 pub data Found { blocks: List<Block>, least_empty: Int }
 
+pub fn Found.empty(self) -> Int { schedule.empty(@blocks) }
+
 // No schedule that fits was found, and `is_certain` says that there is none. `overflow` is the
 // shifts that each yard lacked for the closest one, which may have had fractions of workdays. It's
 // all zeros if there was none, as the job's yards can't deliver some order.

@@ -46,7 +46,7 @@ test "a search that may stop early says nothing that the model doesn't bear out"
   model.expect_delivers(catalog, job, found.blocks)
   expect job.free_shifts(found.blocks).all(free => free >= 0)
   best = model.least_empty(region) else panic("the model missed a plan")
-  expect found.least_empty <= best <= schedule.empty(found.blocks)
+  expect found.least_empty <= best <= found.empty()
 }
 
 // Plans these orders for one yard alone, without the search for trucks. Returns the shifts that it
@@ -77,5 +77,5 @@ test "where a nearer yard is full, the search comes within 5% of a split by hand
 
   job = Job.new(model.job_of(region).loads, [near_shifts, far_shifts])
   found = run(Catalog.new(region), job, none, brief)
-  expect 100 * schedule.empty(found.blocks) <= 105 * (near_empty + far_empty)
+  expect 100 * found.empty() <= 105 * (near_empty + far_empty)
 }
