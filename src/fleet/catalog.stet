@@ -12,6 +12,9 @@ import ../week { Order, Yard }
 // A tour that takes a load of each of these orders in turn.
 pub data Candidate { orders: List<Size>, minutes: Int, empty: Int }
 
+// How long a whole tour takes, and how far it runs empty.
+pub data Measurement { minutes: Int, empty: Int }
+
 // An empty drive. If it's to a forest, its minutes go on until that load has been unloaded, and if
 // it's home, until the truck may leave again.
 pub data Stage { minutes: Int, empty: Int }
@@ -79,7 +82,7 @@ pub fn Catalog.tour(self, yard: Size, orders: [Size]) -> Candidate? {
 }
 
 // The same, but only adds up the tour's stages.
-pub fn Catalog.measure(self, yard: Size, orders: [Size]) -> Stage? {
+pub fn Catalog.measure(self, yard: Size, orders: [Size]) -> Measurement? {
   require 1 <= orders.size <= 3
 
   tables = @yards[yard]
@@ -96,7 +99,7 @@ pub fn Catalog.measure(self, yard: Size, orders: [Size]) -> Stage? {
 
   separate = orders.sum(order => tables.outward[order].empty + tables.homeward[order].empty)
   if minutes > @shift_minutes or (orders.size > 1 and empty >= separate) { return none }
-  Stage { minutes, empty }
+  Measurement { minutes, empty }
 }
 
 // Returns each of these yards that can take a load of this order on its own, and the trip.

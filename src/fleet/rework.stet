@@ -98,8 +98,11 @@ fn traded(
     shifts.grow_by(count.clamp(0, 2), Workday { yard, batches: [] })
   }
 
-  lacks_shifts = free[freed[0].yard] < 0
-  if trading.traded(catalog, shifts, lacks_shifts, edit rng, edit work) is some(blocks) {
+  if free[freed[0].yard] >= 0 {
+    return trading.cut_empty(catalog, shifts, edit rng, edit work)
+  }
+
+  if trading.close_shift(catalog, shifts[0], shifts[1..], edit rng, edit work) is some(blocks) {
     return blocks
   }
 
@@ -108,7 +111,7 @@ fn traded(
   }
 
   // It's kept for now, and so are the spare shifts. Less empty driving will make room to close it.
-  trading.traded(catalog, freed, false, edit rng, edit work) else panic("these shifts fit already")
+  trading.cut_empty(catalog, freed, edit rng, edit work)
 }
 
 fn rounded(

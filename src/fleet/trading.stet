@@ -5,109 +5,159 @@
 // does best just there. It's simulated annealing: a trade for the worse is sometimes made too, but
 // less and less often. A shift may overrun on the way, at a price that rises until none does.
 import random
-import ./catalog { Candidate, Catalog, Stage }
+import ./catalog { Candidate, Catalog, Measurement }
 import ./schedule { Batch, Block, Workday }
 
 const phases = 200
 const trades_per_tour = 20  // in each phase
 
+// What a trade costs, in the steps that the rest of the search counts its work in.
+const steps_per_trade = 200
+
+// The heat is how much worse a trade can be and still stand a fair chance. These give it as a share
+// of a typical tour's empty driving. It starts anywhere from the first of them up to 1, so that
+// some tries shake the shifts up and others only polish them.
+const least_first_heat = 0.02
+const last_heat = 0.002
+
+// At first, this many minutes of overrun cost as much as the heat. The price then falls after a
+// phase in which the shifts fitted, and rises after any other, which keeps them close to fitting.
+const minutes_per_heat = 10.0
+const price_fall = 0.9
+const price_rise = 1.1
+
+// One trade in so many is with a new tour, so that a tour can split up or move to another shift.
+const trades_per_new_tour = 8
+
 // A shift may drive a million tours. Only so many of each, and so many in all, are traded at once.
 const most_copies = 30
-const most_runs = 1000
+const most_outings = 1000
 
 // A tour has a seat for each load that it could take, which holds that load's order.
 type Seats = [Size?; 3]
 
-data Run { shift: Size, seats: Seats = [none; 3], stage: Stage = Stage { minutes: 0, empty: 0 } }
+// One driving of a tour, on one of the market's shifts.
+data Outing {
+  shift: Size,
+  seats: Seats = [none; 3],
+  measured: Measurement = Measurement { minutes: 0, empty: 0 },
+}
+
+// Two tours may swap what's in one seat of each, their shifts or both.
+data Trade { swaps_seat: Bool, swaps_shifts: Bool }
+
+// A trade is drawn from these, so half of them leave both tours on their own shifts.
+const trade_kinds: [Trade; 4] = [
+  Trade { swaps_seat: false, swaps_shifts: true },
+  Trade { swaps_seat: true, swaps_shifts: true },
+  Trade { swaps_seat: true, swaps_shifts: false },
+  Trade { swaps_seat: true, swaps_shifts: false },
+]
 
 type Market {
   catalog: read Catalog,
-  fixed: List<Workday>,  // each shift's yard, and the tours that aren't traded
-  room: List<Int>,       // the minutes that each shift has left, which is negative if it overruns
-  runs: List<Run>,
+  fixed: List<Workday> = [],  // each shift's yard, and the tours that aren't traded
+  room: List<Int> = [],  // the minutes that each shift has left, which is negative if it overruns
+  outings: List<Outing> = [],
   empty: Int = 0,
   overrun: Int = 0,
 }
 
-// Returns the same loads on these shifts, of which some may be idle, with no more empty driving. If
-// `closes_first`, they have to go on the others, however far that is, and it may return none.
-pub fn traded(
+// Returns the same loads on these shifts, of which some may be idle, with no more empty driving.
+pub fn cut_empty(
   catalog: Catalog,
   shifts: [Workday],
-  closes_first: Bool,
+  edit rng: random.Rng,
+  edit work: Int,
+) -> List<Block> {
+  var market = Market { catalog }
+  for workday in shifts { market.add_shift(workday, catalog.shift_minutes) }
+  market.anneal(edit rng, edit work) else panic("these shifts fit already")
+}
+
+// Moves the loads of `closing` to the other shifts, however much empty driving that adds. Returns
+// none if it finds no room for them.
+pub fn close_shift(
+  catalog: Catalog,
+  closing: Workday,
+  others: [Workday],
   edit rng: random.Rng,
   edit work: Int,
 ) -> List<Block>? {
-  var market = Market.new(catalog, shifts, closes_first)
-  var best: List<Run>? = if market.overrun == 0 { market.runs } else { none }, least = market.empty
-  trades = trades_per_tour * market.runs.size
-  work += 200 * phases * trades
+  var market = Market { catalog }
+  market.add_shift(closing, minutes: 0)
+  for workday in others { market.add_shift(workday, catalog.shift_minutes) }
+  market.anneal(edit rng, edit work)
+}
 
-  // The heat is how much worse a trade can be and still stand a fair chance.
-  typical = F64(market.empty + 1) / F64(market.runs.size)
-  var heat = typical * (0.02).pow(rng.float())
-  cooling = (typical * 0.002 / heat).pow(1.0 / F64(phases))
-  var minute_price = heat / 10.0
+// Adds a shift that drives these tours for now, and has to end up within `minutes`.
+fn Market.add_shift(edit self, workday: Workday, minutes: Int) {
+  var batches = List<Batch>()
+  for batch in workday.batches {
+    tour = batch.tour
+    copies = min(min(batch.times, most_copies), most_outings - @outings.size)
+    @outings.grow_by(copies, Outing {
+      shift: @room.size,
+      seats: seats_for(tour.orders),
+      measured: Measurement { minutes: tour.minutes, empty: tour.empty },
+    })
+
+    @empty += copies * tour.empty
+    if batch.times > copies { batches.push(Batch { tour, times: batch.times - copies }) }
+  }
+
+  @fixed.push(Workday { yard: workday.yard, batches })
+  @room.push(minutes - workday.minutes())
+  @overrun += max(workday.minutes() - minutes, 0)
+}
+
+fn seats_for(orders: [Size]) -> Seats { [orders.get(0), orders.get(1), orders.get(2)] }
+
+// Returns the shifts as they were when they drove least empty with none overrunning, if ever.
+fn Market.anneal(edit self, edit rng: random.Rng, edit work: Int) -> List<Block>? {
+  var best: List<Outing>? = if @overrun == 0 { @outings } else { none }, least = @empty
+  trades = trades_per_tour * @outings.size
+  work += steps_per_trade * phases * trades
+
+  typical = F64(@empty + 1) / F64(@outings.size)
+  var heat = typical * least_first_heat.pow(rng.float())
+  cooling = (typical * last_heat / heat).pow(1.0 / F64(phases))
+  var minute_price = heat / minutes_per_heat
   for _ in 0..phases {
     var has_fit = false
     for _ in 0..trades {
-      market.try_trade(heat, minute_price, edit rng)
-      if market.overrun > 0 { continue }
+      @try_trade(heat, minute_price, edit rng)
+      if @overrun > 0 { continue }
       has_fit = true
-      if best is none or market.empty < least { (best, least) = (market.runs, market.empty) }
+      if best is none or @empty < least { (best, least) = (@outings, @empty) }
     }
 
     heat *= cooling
-    minute_price *= if has_fit { 0.9 } else { 1.1 }
+    minute_price *= if has_fit { price_fall } else { price_rise }
   }
 
-  market.blocks(try best)
+  @blocks(try best)
 }
 
-fn Market.new(catalog: Catalog, shifts: [Workday], closes_first: Bool) -> Market {
-  from catalog
-
-  var market = Market { catalog, fixed: [], room: [], runs: [] }
-  for shift, workday in shifts {
-    var batches = List<Batch>()
-    for batch in workday.batches {
-      tour = batch.tour
-      copies = min(min(batch.times, most_copies), most_runs - market.runs.size)
-      seats: Seats = [tour.orders.get(0), tour.orders.get(1), tour.orders.get(2)]
-      market.runs.grow_by(copies, Run {
-        shift,
-        seats,
-        stage: Stage { minutes: tour.minutes, empty: tour.empty },
-      })
-
-      market.empty += copies * tour.empty
-      if batch.times > copies { batches.push(Batch { tour, times: batch.times - copies }) }
-    }
-
-    limit = if closes_first and shift == 0 { 0 } else { catalog.shift_minutes }
-    market.fixed.push(Workday { yard: workday.yard, batches })
-    market.room.push(limit - workday.minutes())
-    market.overrun += max(workday.minutes() - limit, 0)
-  }
-
-  market
-}
-
-// Picks two tours, of which the second may be a new one, and swaps a seat, their shifts or both.
+// Picks two tours, of which the second may be a new one, and makes a trade between them.
 fn Market.try_trade(edit self, heat: F64, minute_price: F64, edit rng: random.Rng) {
-  first = rng.below(@runs.size)
-  second = if rng.below(8) == 0 { @runs.size } else { rng.below(@runs.size) }
+  first = rng.below(@outings.size)
+  is_new = rng.below(trades_per_new_tour) == 0
+  second = if is_new { @outings.size } else { rng.below(@outings.size) }
   if first == second { return }
-  a = @runs[first]
-  b = @runs.get(second) else Run { shift: rng.below(@room.size) }
+  a = @outings[first]
+  b = @outings.get(second) else Outing { shift: rng.below(@room.size) }
 
   var ours = copy a.seats, theirs = copy b.seats
-  kind = rng.below(4)
-  if kind > 0 { swap(edit ours[rng.below(3)], edit theirs[rng.below(3)]) }
-  if kind < 2 { swap(edit ours, edit theirs) }
+  trade = trade_kinds[rng.below(trade_kinds.size)]
+  if trade.swaps_seat {
+    swap(edit ours[rng.below(ours.size)], edit theirs[rng.below(theirs.size)])
+  }
+
+  if trade.swaps_shifts { swap(edit ours, edit theirs) }
   if ours == a.seats { return }
-  new_a = @best_run(a.shift, ours, @room[a.shift] + a.stage.minutes, minute_price) else return
-  new_b = @best_run(b.shift, theirs, @room[b.shift] + b.stage.minutes, minute_price) else return
+  new_a = @best_outing(a.shift, ours, @room_without(a), minute_price) else return
+  new_b = @best_outing(b.shift, theirs, @room_without(b), minute_price) else return
 
   (empty, overrun) = (@empty, @overrun)
   @exchange(a, new_a)
@@ -119,55 +169,57 @@ fn Market.try_trade(edit self, heat: F64, minute_price: F64, edit rng: random.Rn
     return
   }
 
-  @runs[first] = new_a
-  if second == @runs.size { @runs.push(new_b) } else { @runs[second] = new_b }
+  @outings[first] = new_a
+  if is_new { @outings.push(new_b) } else { @outings[second] = new_b }
   for at in [max(first, second), min(first, second)] {
-    if @runs[at].seats == [none; 3] { _ = @runs.swap_remove(at) }
+    if @outings[at].seats == [none; 3] { _ = @outings.swap_remove(at) }
   }
 }
 
+fn Market.room_without(self, outing: Outing) -> Int {
+  @room[outing.shift] + outing.measured.minutes
+}
+
 // Updates the totals for a shift that drives one tour in place of another.
-fn Market.exchange(edit self, before: Run, after: Run) {
+fn Market.exchange(edit self, before: Outing, after: Outing) {
   edit room = @room[before.shift]
   @overrun -= max(-room, 0)
-  room += before.stage.minutes - after.stage.minutes
+  room += before.measured.minutes - after.measured.minutes
   @overrun += max(-room, 0)
-  @empty += after.stage.empty - before.stage.empty
+  @empty += after.measured.empty - before.measured.empty
 }
 
 // The first one of these suits one load, and the first two suit two.
 const sequences: [[Size; 3]; 6] = [[0, 1, 2], [1, 0, 2], [0, 2, 1], [1, 2, 0], [2, 0, 1], [2, 1, 0]]
 
 // Puts these loads in their cheapest sequence for a shift with this room, if it may drive any.
-fn Market.best_run(self, shift: Size, seats: Seats, room: Int, minute_price: F64) -> Run? {
+fn Market.best_outing(self, shift: Size, seats: Seats, room: Int, minute_price: F64) -> Outing? {
   var loads: [Size; 3] = [0; 3], count = 0
   for seat in seats {
     loads[count] = seat else continue
     count += 1
   }
 
-  if count == 0 { return Run { shift } }
-  var best: Run? = none, least = F64.infinity()
+  if count == 0 { return Outing { shift } }
+  var best: Outing? = none, least = F64.infinity()
   for sequence in sequences[..[1, 2, 6][count - 1]] {
     orders = [loads[sequence[0]], loads[sequence[1]], loads[sequence[2]]]
-    stage = @catalog.measure(@fixed[shift].yard, orders[..count]) else continue
-    cost = F64(stage.empty) + minute_price * F64(max(stage.minutes - room, 0))
+    measured = @catalog.measure(@fixed[shift].yard, orders[..count]) else continue
+    cost = F64(measured.empty) + minute_price * F64(max(measured.minutes - room, 0))
     if cost < least {
-      taken = orders[..count]
-      (best, least) =
-        (Run { shift, seats: [taken.get(0), taken.get(1), taken.get(2)], stage }, cost)
+      (best, least) = (Outing { shift, seats: seats_for(orders[..count]), measured }, cost)
     }
   }
 
   best
 }
 
-fn Market.blocks(self, runs: [Run]) -> List<Block> {
+fn Market.blocks(self, outings: [Outing]) -> List<Block> {
   var shifts = copy @fixed
-  for run in runs {
-    orders = run.seats.filter_map(seat => seat)
-    tour = Candidate { orders, minutes: run.stage.minutes, empty: run.stage.empty }
-    edit batches = shifts[run.shift].batches
+  for outing in outings {
+    orders = outing.seats.filter_map(seat => seat)
+    tour = Candidate { orders, minutes: outing.measured.minutes, empty: outing.measured.empty }
+    edit batches = shifts[outing.shift].batches
     if edit batches.first_where(batch => batch.tour == tour) is some(batch) {
       batch.times += 1
     } else {

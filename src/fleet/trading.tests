@@ -16,9 +16,10 @@ test "trading keeps every load, and adds no empty driving unless it closes a shi
   var shifts = start.flat_map(block => List.filled(block.times, block.workday))
   shifts.push(Workday { yard: 1, batches: [] })
 
-  blocks = traded(catalog, shifts, closes_first, edit rng, edit work) else {
-    expect closes_first
-    return
+  blocks = if closes_first {
+    close_shift(catalog, shifts[0], shifts[1..], edit rng, edit work) else return
+  } else {
+    cut_empty(catalog, shifts, edit rng, edit work)
   }
 
   model.expect_delivers(catalog, job, blocks)
@@ -37,5 +38,5 @@ test "a tour that's driven a million times is traded without being listed" {
   tour = catalog.tour(0, [0]) else panic("it takes no time")
   var rng = random.new(0), work = 0
   workday = Workday { yard: 0, batches: [Batch { tour, times: 1_000_000 }] }
-  expect traded(catalog, [workday], false, edit rng, edit work) == [Block { workday, times: 1 }]
+  expect cut_empty(catalog, [workday], edit rng, edit work) == [Block { workday, times: 1 }]
 }
