@@ -16,10 +16,15 @@ pub data Block { workday: Workday, times: Int }
 // goes just as it would if no others were listed.
 pub data Job { loads: List<Int>, shifts: List<Int>, yards: List<Size> }
 
-// A schedule may use trucks that the yards don't have, and the search then names them in its
-// refusal. It's better if it has fewer of those, and after that if it drives less empty.
+// A schedule may use shifts that the yards don't have. The search prefers one with fewer of those,
+// so that each one that's saved shows, and after that one that drives less empty.
+pub data Score { missing_shifts: Int, empty: Int }
+
+// The same in whole trucks, which is what a refusal names. exact.stet finds the least that a
+// schedule can cost, and bound.stet a limit on it.
 pub data Cost { extra_trucks: Int, empty: Int }
 
+pub Score is Ordered
 pub Cost is Ordered
 
 pub fn Workday.minutes(self) -> Int { @batches.sum(batch => batch.times * batch.tour.minutes) }
@@ -72,6 +77,10 @@ pub fn Job.missing_shifts(self, blocks: [Block]) -> List<Int> {
 }
 
 pub fn Job.has_shifts_for(self, blocks: [Block]) -> Bool { @missing_shifts(blocks).sum() == 0 }
+
+pub fn Job.score(self, blocks: [Block]) -> Score {
+  Score { missing_shifts: @missing_shifts(blocks).sum(), empty: empty(blocks) }
+}
 
 pub fn empty(blocks: [Block]) -> Int { blocks.sum(block => block.times * block.workday.empty()) }
 

@@ -50,5 +50,5 @@ test "shifts are missing once a yard has used all of its own" {
   job = Job.new([], [10])
   (shifts, missing) = each((3, 0), (10, 0), (11, 1), (15, 5), (16, 6))
   blocks = [block([400], shifts)]
-  expect job.missing_shifts(blocks) == [missing] and empty(blocks) == 400 * shifts
+  expect job.score(blocks) == Score { missing_shifts: missing, empty: 400 * shifts }
 }

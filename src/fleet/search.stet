@@ -27,7 +27,7 @@ pub fn run(catalog: Catalog, job: Job, start: Found?, effort: Effort = Effort {}
   }
 
   least_empty = max(first.least_empty, start?.least_empty else 0)
-  Found { blocks: rework.improved(catalog, job, first.blocks, least_empty, effort), least_empty }
+  Found { blocks: rework.cut_empty(catalog, job, first.blocks, least_empty, effort), least_empty }
 }
 
 // Takes just the first steps of `run`, which succeeds from any start wherever this does.
@@ -44,6 +44,10 @@ fn best_of_all(catalog: Catalog, job: Job) -> Found {
 }
 
 type Depth = quick | full
+
+// Any search may round a solution this often, and a full one goes on while its steps last.
+const quick_attempts = 2
+const most_attempts = 7
 
 fn first_fit(catalog: Catalog, job: Job, effort: Effort, depth: Depth) -> Found {
   if job.stranded_order(catalog) is not none {
@@ -67,7 +71,7 @@ fn check_fit(job: Job, blocks: [Block], is_certain: Bool) {
 
 // Rounding may use up a yard's shifts, and then be left with loads that only that yard can take. If
 // trading doesn't mend that, this starts again with more and more of those shifts held back for the
-// end. A quick search only does so once.
+// end.
 fn rounded_to_fit(
   catalog: Catalog,
   job: Job,
@@ -76,22 +80,18 @@ fn rounded_to_fit(
   depth: Depth,
 ) -> List<Block> {
   var work = 0, reduced = copy job, tried = List<List<Block>>()
-  for attempt in 1..=7 {
+  for attempt in 1..=most_attempts {
     rounded = rounding.schedule_for(catalog, reduced, known, edit work)
-    blocks = rework.improved(catalog, job, rounded, Int.max_value(), effort, [:trading])
+    blocks = rework.fit_by_trading(catalog, job, rounded, effort)
     if job.has_shifts_for(blocks) { return blocks }
     for yard, count in job.missing_shifts(blocks) {
       reduced.shifts[yard] = max(reduced.shifts[yard] - attempt * count, 0)
     }
 
     tried.push(blocks)
-    if attempt >= 2 and (depth == :quick or work >= effort.steps) { break }
+    if attempt >= quick_attempts and (depth == :quick or work >= effort.rounding.steps) { break }
   }
 
-  best = tried.min_by(blocks => rework.score(job, blocks)) else panic("there was an attempt")
-  if depth == :quick {
-    best
-  } else {
-    rework.improved(catalog, job, best, Int.max_value(), effort, [:rounding])
-  }
+  best = tried.min_by(blocks => job.score(blocks)) else panic("there was an attempt")
+  if depth == :quick { best } else { rework.fit_by_rounding(catalog, job, best, effort) }
 }

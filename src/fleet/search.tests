@@ -9,8 +9,9 @@ import ../week { Order, Week }
 import ./catalog { Candidate }
 import ./hiring
 import ./model
+import ./rework { impatient }
 
-pub const brief = Effort { patience: 5 }
+pub const brief = impatient(5)
 
 // Puts every load on a trip of its own, from the first yard that can take it.
 pub fn poor_start(catalog: Catalog, job: Job) -> Found {
