@@ -42,7 +42,7 @@ fn section(plan: Plan, yard: Name) -> Section {
 }
 
 // How far a tour's loads would run empty if each went on its best separate trip.
-pub fn empty_if_separate(region: Region, tour: Tour) -> Km {
+pub fn empty_on_best_trips(region: Region, tour: Tour) -> Km {
   claim any best: List<MeasuredTour> {
     best.size == tour.hauls.size
       and (every at, trip in best { is_best_trip(region, trip, tour.hauls[at]) })

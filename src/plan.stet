@@ -2,7 +2,7 @@
 import ./old_planner { Truck }
 import ./tours {
   MeasuredTour, Region, Tour, empty_distance, is_drivable, is_from_best_yard, is_measured,
-  separate_distance, trip_distance,
+  own_trips_distance, trip_distance,
 }
 import ./trips { are_best_trips, is_best_trip, is_measured_trip, is_trip_for }
 import ./week { Haul, Km, Name, Order, Yard }
@@ -33,7 +33,7 @@ spec fn beats_separate_trips(region: Region, tour: Tour) -> Bool {
   if region.week.days is none {
     beats_any_trips(region, tour)
   } else {
-    empty_distance(region.times, tour) < separate_distance(region.times, tour)
+    empty_distance(region.times, tour) < own_trips_distance(region.times, tour)
   }
 }
 
@@ -77,7 +77,7 @@ spec fn asks_for(order: Order, delivery: Delivery) -> Bool {
 pub spec fn total_empty(runs: [Run]) -> Int { runs.sum(run => run.times * run.empty.units) }
 
 // How far the orders' loads run empty if each goes on its order's trip.
-pub spec fn empty_if_separate(trips: [MeasuredTour], orders: [Order]) -> Int {
+pub spec fn total_empty_uncombined(trips: [MeasuredTour], orders: [Order]) -> Int {
   range_list(0, min(trips.size, orders.size)).sum(at => orders[at].loads * trips[at].empty.units)
 }
 
@@ -109,7 +109,7 @@ pub fn Plan.out_and_back(region: Region, trucks: [Truck]) -> Plan {
 
   claim every best: List<MeasuredTour> {
     if succeeds and are_best_trips(region, best) {
-      total_empty(result.runs) >= empty_if_separate(best, region.week.orders)
+      total_empty(result.runs) >= total_empty_uncombined(best, region.week.orders)
     }
   }
 
@@ -140,7 +140,7 @@ pub fn Plan.combining(region: Region, best_trips: [MeasuredTour], picks: [Pick])
   from region
   proved require are_best_trips(region, best_trips)
   claim identical(result.region, region)
-  claim total_empty(result.runs) <= empty_if_separate(best_trips, region.week.orders)
+  claim total_empty(result.runs) <= total_empty_uncombined(best_trips, region.week.orders)
   claim every run in result.runs { is_from_best_yard(region, run.tour) }
 
   var runs = List<Run>(), left = copy region.week.orders
@@ -153,8 +153,8 @@ pub fn Plan.combining(region: Region, best_trips: [MeasuredTour], picks: [Pick])
       received(runs, delivery) + ordered(left, delivery) == ordered(region.week.orders, delivery)
     }
 
-    invariant total_empty(runs) + empty_if_separate(best_trips, left)
-      <= empty_if_separate(best_trips, region.week.orders)
+    invariant total_empty(runs) + total_empty_uncombined(best_trips, left)
+      <= total_empty_uncombined(best_trips, region.week.orders)
 
     (orders, best) = best_circuit(region, pick.orders)
     driven = Pick { orders, times: pick.times }
@@ -202,7 +202,7 @@ fn assigned_run(region: Region, yard: Yard, pick: Pick) -> Run {
   if not (1 <= pick.orders.size <= 3) { panic("a tour takes one to three loads") }
   found = region.tour_from(yard, pick.orders.map(order => region.week.orders[order].haul()))
     else panic("the yard can't drive a tour that it was given")
-  if pick.orders.size > 1 and found.empty >= region.separate_empty(found.tour) {
+  if pick.orders.size > 1 and found.empty >= region.empty_on_own_trips(found.tour) {
     panic("a circuit that was picked saves nothing")
   }
 
@@ -218,9 +218,9 @@ fn deduct(edit left: List<Order>, pick: Pick, hauls: [Haul]) {
   claim are_same_hauls(left, old left)
   claim every trips: List<MeasuredTour> {
     if trips.size == left.size {
-      empty_if_separate(trips, left)
+      total_empty_uncombined(trips, left)
           + pick.times * pick.orders.sum(order => trips[order].empty.units)
-        == empty_if_separate(trips, old left)
+        == total_empty_uncombined(trips, old left)
     }
   }
 
@@ -235,8 +235,8 @@ fn deduct(edit left: List<Order>, pick: Pick, hauls: [Haul]) {
     left[order].loads -= pick.times
     prove every trips: List<MeasuredTour> {
       if trips.size == left.size {
-        empty_if_separate(trips, left) + pick.times * trips[order].empty.units
-          == empty_if_separate(trips, before)
+        total_empty_uncombined(trips, left) + pick.times * trips[order].empty.units
+          == total_empty_uncombined(trips, before)
       }
     } by {
       one_order_changed(trips, before, left, order)
@@ -248,7 +248,7 @@ proof fn one_order_changed(trips: [MeasuredTour], before: [Order], after: [Order
   require 0 <= changed < before.size and after.size == before.size
   require every at, order in after { at == changed or order.loads == before[at].loads }
   claim if trips.size == before.size {
-    empty_if_separate(trips, before) - empty_if_separate(trips, after)
+    total_empty_uncombined(trips, before) - total_empty_uncombined(trips, after)
       == (before[changed].loads - after[changed].loads) * trips[changed].empty.units
   }
 
@@ -272,7 +272,7 @@ fn separate_runs(region: Region, trips: [MeasuredTour], orders: [Order]) -> List
     any trip in trips { run.tour == trip.tour }
   }
 
-  claim total_empty(result) == empty_if_separate(trips, orders)
+  claim total_empty(result) == total_empty_uncombined(trips, orders)
   claim every at, order in orders {
     order.loads == 0
       or any run in result { run.tour == trips[at].tour and run.times == order.loads }

@@ -82,9 +82,9 @@ fn run_text(region: Region, run: Run) -> Text {
   var heading = "{run.times} × {run.tour.trailer}, {loads}, {km(run.empty)} empty"
   if run.tour.hauls.size > 1 {
     separate = if region.week.days is none {
-      figures.empty_if_separate(region, run.tour)
+      figures.empty_on_best_trips(region, run.tour)
     } else {
-      region.separate_empty(run.tour)
+      region.empty_on_own_trips(run.tour)
     }
 
     heading.add(" ({km(separate)} as separate trips)")

@@ -63,7 +63,7 @@ pub spec fn empty_distance(times: RoadTimes, tour: Tour) -> Int {
 }
 
 // The same for a separate trip for each load, from the tour's own yard.
-pub spec fn separate_distance(times: RoadTimes, tour: Tour) -> Int {
+pub spec fn own_trips_distance(times: RoadTimes, tour: Tour) -> Int {
   tour.hauls.sum(haul => trip_distance(times, tour.yard, haul))
 }
 
@@ -309,8 +309,8 @@ pub fn Region.tour_from(self, yard: Yard, hauls: [Haul]) -> MeasuredTour? {
 }
 
 // How far a tour's loads would run empty on separate trips from its own yard.
-pub fn Region.separate_empty(self, tour: Tour) -> Km {
-  claim result.units == separate_distance(@times, tour)
+pub fn Region.empty_on_own_trips(self, tour: Tour) -> Km {
+  claim result.units == own_trips_distance(@times, tour)
 
   tour.hauls.sum(haul => {
     out = @route(tour.yard, haul.forest) else panic("a tour's stops all have roads to its yard")

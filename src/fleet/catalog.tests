@@ -8,7 +8,7 @@ test "a tour is in the catalog exactly when a plan may use it" (seed: u32, is_lo
       hauls = orders.map(order => region.week.orders[order].haul())
       var expected: Candidate? = none
       if region.tour_from(yard, hauls) is some(found)
-          and (orders.size == 1 or found.empty < region.separate_empty(found.tour)) {
+          and (orders.size == 1 or found.empty < region.empty_on_own_trips(found.tour)) {
         minutes = region.itinerary(found.tour)?.minutes else panic("it can be driven")
         turnaround = region.week.turnaround_minutes else 0
         expected = Candidate { orders, minutes: minutes + turnaround, empty: found.empty.units }
