@@ -7,6 +7,7 @@ part proofs/circuits
 import ./road_times { RouteLength, distance, is_joined }
 import ./tours {
   MeasuredTour, Region, Tour, empty_after, empty_distance, is_drivable, minutes_after,
+  takes_in_turn,
 }
 import ./trips { are_best_trips }
 import ./week { Name }
@@ -16,11 +17,7 @@ pub data Circuit { orders: List<Size>, saving: Int }
 
 // A truck can drive this tour, which takes a load of each of these orders in turn.
 spec fn is_tour_of(region: Region, tour: Tour, sequence: [Size]) -> Bool {
-  tour.hauls.size == sequence.size
-    and (every at, order in sequence {
-      order < region.week.orders.size and tour.hauls[at] == region.week.orders[order].haul()
-    })
-    and is_drivable(region, tour)
+  takes_in_turn(tour, region.week.orders, sequence) and is_drivable(region, tour)
 }
 
 // None of the orders is asked for more loads than it has.

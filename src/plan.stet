@@ -2,7 +2,7 @@
 import ./old_planner { Truck }
 import ./tours {
   MeasuredTour, Region, Tour, empty_distance, is_drivable, is_from_best_yard, is_measured,
-  own_trips_distance, trip_distance,
+  own_trips_distance, takes_in_turn, trip_distance,
 }
 import ./trips { are_best_trips, is_best_trip, is_measured_trip, is_trip_for }
 import ./week { Haul, Km, Name, Order, Yard }
@@ -159,7 +159,7 @@ pub fn Plan.combining(region: Region, best_trips: [MeasuredTour], picks: [Pick])
     (orders, best) = best_circuit(region, pick.orders)
     driven = Pick { orders, times: pick.times }
     run = circuit_run(region, best_trips, driven, best)
-    deduct(edit left, driven, run.tour.hauls)
+    deduct(edit left, driven, run.tour)
     runs.push(run)
   }
 
@@ -183,7 +183,7 @@ pub fn Plan.assigning(region: Region, assignments: [Assignment]) -> Plan {
     }
 
     run = assigned_run(region, region.week.yards[assignment.yard], assignment.pick)
-    deduct(edit left, assignment.pick, run.tour.hauls)
+    deduct(edit left, assignment.pick, run.tour)
     runs.push(run)
   }
 
@@ -194,10 +194,7 @@ pub fn Plan.assigning(region: Region, assignments: [Assignment]) -> Plan {
 fn assigned_run(region: Region, yard: Yard, pick: Pick) -> Run {
   proved require region.week.days is not none
   claim is_sound(region, result) and result.times == pick.times
-  claim result.tour.hauls.size == pick.orders.size
-  claim every at, order in pick.orders {
-    order < region.week.orders.size and result.tour.hauls[at] == region.week.orders[order].haul()
-  }
+  claim takes_in_turn(result.tour, region.week.orders, pick.orders)
 
   if not (1 <= pick.orders.size <= 3) { panic("a tour takes one to three loads") }
   found = region.tour_from(yard, pick.orders.map(order => region.week.orders[order].haul()))
@@ -209,12 +206,8 @@ fn assigned_run(region: Region, yard: Yard, pick: Pick) -> Run {
   Run { tour: found.tour, times: pick.times, empty: found.empty }
 }
 
-fn deduct(edit left: List<Order>, pick: Pick, hauls: [Haul]) {
-  proved require hauls.size == pick.orders.size
-  proved require every at, order in pick.orders {
-    order < left.size and left[order].haul() == hauls[at]
-  }
-
+fn deduct(edit left: List<Order>, pick: Pick, tour: Tour) {
+  proved require takes_in_turn(tour, left, pick.orders)
   claim are_same_hauls(left, old left)
   claim every trips: List<MeasuredTour> {
     if trips.size == left.size {
@@ -225,7 +218,7 @@ fn deduct(edit left: List<Order>, pick: Pick, hauls: [Haul]) {
   }
 
   claim every delivery: Delivery {
-    ordered(left, delivery) + pick.times * hauls.count(haul => is_part_of(haul, delivery))
+    ordered(left, delivery) + pick.times * tour.hauls.count(haul => is_part_of(haul, delivery))
       == ordered(old left, delivery)
   }
 
@@ -328,10 +321,7 @@ proof fn has_permutations(choices: [List<Haul>], hauls: [Haul], at: Size, other:
 
 spec fn is_circuit_of(region: Region, orders: [Size], found: MeasuredTour) -> Bool {
   2 <= orders.size <= 3
-    and found.tour.hauls.size == orders.size
-    and (every at, order in orders {
-      order < region.week.orders.size and found.tour.hauls[at] == region.week.orders[order].haul()
-    })
+    and takes_in_turn(found.tour, region.week.orders, orders)
     and is_measured(region, found)
 }
 

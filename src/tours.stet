@@ -3,7 +3,7 @@ part proofs/tours
 
 import ./old_planner { Route }
 import ./road_times { RoadTimes, distance, is_joined, minutes }
-import ./week { Haul, Km, Name, Week, Yard }
+import ./week { Haul, Km, Name, Order, Week, Yard }
 
 pub data Region { week: Week, times: RoadTimes }
 
@@ -32,6 +32,13 @@ pub spec fn is_home_within_shift(region: Region, tour: Tour) -> Bool {
 
 pub spec fn is_drivable(region: Region, tour: Tour) -> Bool {
   has_suitable_trailer(region.week, tour) and is_home_within_shift(region, tour)
+}
+
+// The tour takes a load of each of these orders in turn, given by their positions.
+pub spec fn takes_in_turn(tour: Tour, orders: [Order], sequence: [Size]) -> Bool {
+  tour.hauls.size == sequence.size and every at, order in sequence {
+    order < orders.size and tour.hauls[at] == orders[order].haul()
+  }
 }
 
 // No truck could take the tour's loads, in any sequence, with less empty driving, and none from a
@@ -294,10 +301,7 @@ pub fn Region.best_among(self, sequences: [List<Haul>]) -> (Size, MeasuredTour)?
 // Takes these hauls from this yard, on the first of its trailers that suits, if a truck may.
 pub fn Region.tour_from(self, yard: Yard, hauls: [Haul]) -> MeasuredTour? {
   claim if result is some(found) {
-    found.tour.yard == yard.name
-      and found.tour.hauls == hauls
-      and is_drivable(self, found.tour)
-      and found.empty.units == empty_distance(@times, found.tour)
+    found.tour.yard == yard.name and found.tour.hauls == hauls and is_measured(self, found)
   }
 
   for trailer in yard.trailers {

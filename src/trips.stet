@@ -1,8 +1,8 @@
 // The best separate trip for each order, which is what a combined tour has to beat.
 import ./clock
 import ./tours {
-  MeasuredTour, Region, Tour, empty_distance, has_roads, has_suitable_trailer, is_as_good,
-  is_drivable, tour_minutes,
+  MeasuredTour, Region, Tour, has_roads, has_suitable_trailer, is_as_good, is_drivable, is_measured,
+  tour_minutes,
 }
 import ./week { Haul, Minutes, Order }
 
@@ -51,8 +51,7 @@ pub spec fn is_trip_for(region: Region, trip: Tour, haul: Haul) -> Bool {
 }
 
 pub spec fn is_measured_trip(region: Region, trip: MeasuredTour, haul: Haul) -> Bool {
-  is_trip_for(region, trip.tour, haul)
-    and trip.empty.units == empty_distance(region.times, trip.tour)
+  trip.tour.hauls == [haul] and is_measured(region, trip)
 }
 
 pub spec fn is_best_trip(region: Region, best: MeasuredTour, haul: Haul) -> Bool {
