@@ -5,6 +5,7 @@
 part proofs/circuits
 
 import ./road_times { RouteLength, distance, is_joined }
+import ./sequencing
 import ./tours {
   MeasuredTour, Region, Tour, empty_after, empty_distance, is_drivable, minutes_after,
   takes_in_turn,
@@ -100,7 +101,7 @@ fn Tables.add_pair(self, edit circuits: List<Circuit>, a: Size, b: Size) -> Int?
 
   if a == b and @region.week.orders[a].loads < 2 { return none }
   proof pair_sequences(@region, a, b)
-  (sequence, empty) = try @best_sequence([[a, b], [b, a]], Int.max_value())
+  (sequence, empty) = try @best_sequence(sequencing.of_two(a, b), Int.max_value())
   saving = max(@alone(a) + @alone(b) - empty, 0)
   if saving > 0 { circuits.push(Circuit { orders: copy sequence[..], saving }) }
   saving
@@ -144,7 +145,7 @@ fn Tables.add_triple(self, edit circuits: List<Circuit>, a: Size, b: Size, c: Si
 
   if a == c and @region.week.orders[a].loads < 3 { return }
   separate = @alone(a) + @alone(b) + @alone(c)
-  sequences: [[Size; 3]; 6] = [[a, b, c], [a, c, b], [b, a, c], [b, c, a], [c, a, b], [c, b, a]]
+  sequences = sequencing.of_three(a, b, c)
   proof triple_sequences(@region, a, b, c)
   (sequence, empty) = @best_sequence(sequences, separate - to_beat) else return
   circuits.push(Circuit { orders: copy sequence[..], saving: separate - empty })

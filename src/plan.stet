@@ -1,8 +1,9 @@
 // A week's tours. Only this module can make a Plan, so every plan that's printed keeps the rules.
 import ./old_planner { Truck }
+import ./sequencing { is_circuit_of }
 import ./tours {
-  MeasuredTour, Region, Tour, empty_distance, is_drivable, is_from_best_yard, is_measured,
-  own_trips_distance, takes_in_turn, trip_distance,
+  MeasuredTour, Region, Tour, empty_distance, is_drivable, is_from_best_yard, own_trips_distance,
+  takes_in_turn, trip_distance,
 }
 import ./trips { are_best_trips, is_best_trip, is_measured_trip, is_trip_for }
 import ./week { Haul, Km, Name, Order, Yard }
@@ -156,7 +157,7 @@ pub fn Plan.combining(region: Region, best_trips: [MeasuredTour], picks: [Pick])
     invariant total_empty(runs) + total_empty_uncombined(best_trips, left)
       <= total_empty_uncombined(best_trips, region.week.orders)
 
-    (orders, best) = best_circuit(region, pick.orders)
+    (orders, best) = sequencing.best_circuit(region, pick.orders)
     driven = Pick { orders, times: pick.times }
     run = circuit_run(region, best_trips, driven, best)
     deduct(edit left, driven, run.tour)
@@ -282,55 +283,6 @@ fn separate_runs(region: Region, trips: [MeasuredTour], orders: [Order]) -> List
   }
 
   runs
-}
-
-// Returns the best tour for a load of each of these orders, and the sequence that it takes them in.
-// Yards that tie for the loads may each need a different one.
-fn best_circuit(region: Region, orders: [Size]) -> (List<Size>, MeasuredTour) {
-  claim is_circuit_of(region, result.0, result.1) and is_from_best_yard(region, result.1.tour)
-
-  choices = sequences(orders)
-  hauls = choices.map(sequence => sequence.map(order => region.week.orders[order].haul()))
-  (at, best) = region.best_among(hauls) else panic("no truck can drive a circuit that was picked")
-  prove are_sequences(hauls, hauls[0])
-  prove every other: Tour {
-    if is_permutation(other.hauls, best.tour.hauls) { hauls.has(other.hauls) }
-  } by {
-    has_permutations(hauls, hauls[0], at, other.hauls)
-  }
-
-  (choices[at], best)
-}
-
-spec fn are_sequences(choices: [List<Haul>], hauls: [Haul]) -> Bool {
-  match hauls {
-    [a, b] => choices == [[a, b], [b, a]]
-    [a, b, c] => choices == [[a, b, c], [a, c, b], [b, a, c], [b, c, a], [c, a, b], [c, b, a]]
-    else => false
-  }
-}
-
-proof fn has_permutations(choices: [List<Haul>], hauls: [Haul], at: Size, other: [Haul]) {
-  require are_sequences(choices, hauls) and at < choices.size and is_permutation(other, choices[at])
-  claim choices.has(other)
-
-  prove is_permutation(choices[at], hauls) by { cases at }
-
-  permutation_transitive(other, choices[at], hauls)
-}
-
-spec fn is_circuit_of(region: Region, orders: [Size], found: MeasuredTour) -> Bool {
-  2 <= orders.size <= 3
-    and takes_in_turn(found.tour, region.week.orders, orders)
-    and is_measured(region, found)
-}
-
-fn sequences(orders: [Size]) -> List<List<Size>> {
-  match orders {
-    [a, b] => [[a, b], [b, a]]
-    [a, b, c] => [[a, b, c], [a, c, b], [b, a, c], [b, c, a], [c, a, b], [c, b, a]]
-    else => panic("a circuit chains two or three hauls")
-  }
 }
 
 fn circuit_run(region: Region, best_trips: [MeasuredTour], pick: Pick, best: MeasuredTour) -> Run {

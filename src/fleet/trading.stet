@@ -5,6 +5,7 @@
 // does best just there. It's simulated annealing: a trade for the worse is sometimes made too, but
 // less and less often. A shift may overrun on the way, at a price that rises until none does.
 import random
+import ../sequencing
 import ./catalog { Candidate, Catalog, Measurement }
 import ./schedule { Batch, Block, Workday }
 
@@ -189,8 +190,16 @@ fn Market.exchange(edit self, before: Outing, after: Outing) {
   @empty += after.measured.empty - before.measured.empty
 }
 
-// The first one of these suits one load, and the first two suit two.
-const sequences: [[Size; 3]; 6] = [[0, 1, 2], [1, 0, 2], [0, 2, 1], [1, 2, 0], [2, 0, 1], [2, 1, 0]]
+// The sequences of three seats, beginning with those that leave the last seat last. So the first
+// one covers a single load, and the first two cover a pair.
+const sequences = seat_sequences()
+const sequence_counts = [1, 2, 6]  // for one, two and three loads
+
+fn seat_sequences() -> [[Size; 3]; 6] {
+  var all = sequencing.of_three(0, 1, 2)
+  all.sort_by(sequence => sequence[2] != 2)
+  all
+}
 
 // Puts these loads in their cheapest sequence for a shift with this room, if it may drive any.
 fn Market.best_outing(self, shift: Size, seats: Seats, room: Int, minute_price: F64) -> Outing? {
@@ -202,7 +211,7 @@ fn Market.best_outing(self, shift: Size, seats: Seats, room: Int, minute_price: 
 
   if count == 0 { return Outing { shift } }
   var best: Outing? = none, least = F64.infinity()
-  for sequence in sequences[..[1, 2, 6][count - 1]] {
+  for sequence in sequences[..sequence_counts[count - 1]] {
     orders = [loads[sequence[0]], loads[sequence[1]], loads[sequence[2]]]
     measured = @catalog.measure(@fixed[shift].yard, orders[..count]) else continue
     cost = F64(measured.empty) + minute_price * F64(max(measured.minutes - room, 0))

@@ -40,3 +40,8 @@ test "a tour that's driven a million times is traded without being listed" {
   workday = Workday { yard: 0, batches: [Batch { tour, times: 1_000_000 }] }
   expect cut_empty(catalog, [workday], edit rng, edit work) == [Block { workday, times: 1 }]
 }
+
+// A tie goes to the earlier sequence, so plans depend on this order.
+test "the sequences for fewer loads come first" {
+  expect sequences == [[0, 1, 2], [1, 0, 2], [0, 2, 1], [1, 2, 0], [2, 0, 1], [2, 1, 0]]
+}
