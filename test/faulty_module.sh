@@ -1,8 +1,7 @@
 #!/bin/sh
 # Changes the Python module in a copy of the built program, $PROGRAM. Each fault has to end with 4, a
 # message and no plan, and a change that's no fault has to leave the plan as it was.
-set -eu
-here=$(dirname "$0")
+. "$(dirname "$0")/helpers.sh"
 
 name=$(basename "$PROGRAM")
 cp -Rp "$PROGRAM" "$PROGRAM.foreign" .
@@ -11,9 +10,9 @@ rm -rf "$(dirname "$module")/__pycache__"
 
 # Takes a line of Python to add to the module, and the end of the message that it should cause.
 check() {
-  { cat "$here/../legacy/haulage.py"; echo "$1"; } > "$module"
+  { cat "$project/legacy/haulage.py"; echo "$1"; } > "$module"
   code=0
-  "./$name" "$here/../examples/two-valleys.json" > out 2> err || code=$?
+  "./$name" "$project/examples/two-valleys.json" > out 2> err || code=$?
   if [ "$code" != 4 ] || [ -s out ] || [ "$(tail -n 1 err)" != "loaded-both-ways: the Python module $2" ]; then
     echo "With '$1', it exited with $code and printed:"
     cat out err
@@ -44,10 +43,10 @@ done
 
 # It makes no difference what kind of number a distance is, or that floats don't add up exactly.
 for seed in 1 2 3; do
-  python3 "$here/make_week.py" $seed 20 9 > week.json
+  make_week region --seed $seed --orders 20 --most-loads 9
   "$PROGRAM" week.json > plan
   for km in 'float(km)' 'float(km) + 1e-9' 'float(km) - 1e-9'; do
-    cat "$here/../legacy/haulage.py" - > "$module" <<END
+    cat "$project/legacy/haulage.py" - > "$module" <<END
 _exact = _quickest_routes
 def _quickest_routes(*given):
     return {end: (minutes, $km) for end, (minutes, km) in _exact(*given).items()}

@@ -1,21 +1,18 @@
 #!/bin/sh
-# Plans large weeks with the built program, $PROGRAM, and checks every line of their tours.
-set -eu
-here=$(dirname "$0")
+# Plans large weeks without trucks, and checks every line of their tours.
+. "$(dirname "$0")/helpers.sh"
+
+cp "$project/examples/cariboo.json" week.json
+expect_plan
 
 check() {
-  "$PROGRAM" "$1" > plan
-  python3 "$here/check_plan.py" "$1" plan
+  make_week region "$@"
+  expect_plan
+  grep -q ', 3 loads, ' plan
 }
 
-check "$here/../examples/cariboo.json"
-
 # Many orders, orders of a single load, and orders of up to the most loads that are allowed.
-for size in '500 30' '200 1' '100 1000000'; do
-  python3 "$here/make_week.py" 1 $size > week.json
-  check week.json
-  grep -q ', 3 loads, ' plan
-done
-
-# A week always gets the same plan.
-"$PROGRAM" week.json | cmp - plan
+check --orders 500 --most-loads 30
+check --orders 200 --most-loads 1
+check --orders 100 --most-loads 1000000
+expect_same_plan_again

@@ -1,7 +1,7 @@
 #!/bin/sh
 # Runs the built program, $PROGRAM, on the example week. It starts in an empty folder.
-set -eu
-examples=$(dirname "$0")/../examples
+. "$(dirname "$0")/helpers.sh"
+examples=$project/examples
 
 "$PROGRAM" "$examples/two-valleys.json" > out
 diff "$examples/two-valleys.txt" out
@@ -18,7 +18,7 @@ test "$code" = 3
 grep -qF 'the output is incomplete' err
 
 # A reader that stops early isn't worth a message. This list is far longer than a pipe holds.
-python3 "$(dirname "$0")/make_week.py" 1 300 9 > week.json
+make_week region --orders 300 --most-loads 9
 { "$PROGRAM" --circuits week.json 2> err || echo $? > code; } | head -n 1 > /dev/null
 test "$(cat code)" = 141
 test ! -s err

@@ -1,19 +1,8 @@
 #!/bin/sh
-# Has the built program, $PROGRAM, refuse large weeks, and then tries the extra trucks that it named.
-set -eu
-here=$(dirname "$0")
+# Has large weeks refused, and then tries the extra trucks that were named.
+. "$(dirname "$0")/helpers.sh"
 
-refuse() {
-  code=0
-  timeout 60 "$PROGRAM" week.json > plan 2> err || code=$?
-  test "$code" = 1
-  test ! -s plan
-  grep -q '^loaded-both-ways: too few trucks: .* would be enough$' err
-}
-
-# The week has too few trucks, and is planned once it has the extra ones that were named.
-refuse_and_retry() {
-  refuse
+add_named_trucks() {
   python3 - <<'END'
 import json, re
 
@@ -23,27 +12,21 @@ for yard in week["yards"]:
     yard["trucks"] += extra.get(yard["name"], 0)
 json.dump(week, open("week.json", "w"))
 END
-  timeout 60 "$PROGRAM" week.json > plan
-  python3 "$here/check_plan.py" week.json plan --barely-fits
 }
 
-for size in '200 30 5 24' '200 1 1 7'; do
-  python3 "$here/make_week.py" 1 $size > week.json
-  refuse_and_retry
-done
+refuse_and_retry() {
+  make_week "$@"
+  expect_too_few_trucks
+  add_named_trucks
+  expect_plan --barely-fits
+}
 
-# This one is all in one district, and the extra trucks go to yards that have none.
-python3 "$here/make_week.py" 3 200 30 1 0 15 | python3 -c '
-import json, sys
+refuse_and_retry region --orders 200 --most-loads 30 --days 5 --trucks 24
+refuse_and_retry region --orders 200 --most-loads 1 --days 1 --trucks 7
 
-week = json.load(sys.stdin)
-for road in week["roads"]:
-    road["km"] = round(road["km"] / 10, 1)
-for yard in week["yards"][:2]:
-    yard["trucks"] = 100
-json.dump(week, sys.stdout)' > week.json
-refuse_and_retry
+# Here the extra trucks go to yards that have none.
+refuse_and_retry district --seed 3
 
 # No fleet could take the most loads that are allowed.
-python3 "$here/make_week.py" 1 100 1000000 7 1000 > week.json
-refuse
+make_week region --orders 100 --most-loads 1000000 --days 7 --trucks 1000
+expect_too_few_trucks
