@@ -18,7 +18,8 @@ test "$code" = 3
 grep -qF 'the output is incomplete' err
 
 # A reader that stops early isn't worth a message. This list is far longer than a pipe holds.
-make_week region --orders 300 --most-loads 9
+# The week has few sites, since a development build prints a warning if Python takes over 100 ms.
+make_week region --orders 60 --most-loads 9 --shrink 10
 { "$PROGRAM" --circuits week.json 2> err || echo $? > code; } | head -n 1 > /dev/null
 test "$(cat code)" = 141
 test ! -s err
