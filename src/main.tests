@@ -2,10 +2,8 @@
 import json
 import server/scenarios { CommandResult, run_command }
 import ./old_planner { OldPlanner }
-import ./samples
+import ./samples { example }
 import ./week { Order, Road, Yard }
-
-const two_valleys_plan: [u8] = embed "../examples/two-valleys.txt"
 
 fn with_tool(scene: fn()) {
   scenarios.run(main, autostart: false, files: [("week.json", samples.two_valleys_json())], scene)
@@ -13,7 +11,7 @@ fn with_tool(scene: fn()) {
 
 test "a week comes from a file or from standard input" with scenarios {
   with_tool(() => {
-    expected = CommandResult { stdout: two_valleys_plan.utf8_lossy() }
+    expected = CommandResult { stdout: example("two-valleys.txt") }
     expect run_command("week.json") == expected
     expect run_command("-", input: samples.two_valleys_json()) == expected
   })
@@ -184,13 +182,6 @@ test "damaged input is planned or refused, and never crashes" (position: u16, ne
   }
 }
 
-const examples = embed "../examples/"
-
-fn example(name: Str) -> Text {
-  (_, contents) = examples.first_where(file => file.0 == name) else panic("no such example")
-  contents.utf8_lossy()
-}
-
 test "a tie goes to the yard listed first, but 0.2 km less empty still wins" with scenarios {
   name = each("easton-first", "easton-farther")
   with_tool(() => {
@@ -234,26 +225,29 @@ test "a refusal names each yard that lacks trucks, unless an order is at fault" 
   })
 }
 
-test "an order that's listed twice ends with 2" with scenarios {
-  message = "the order for sawlogs from Pine Ridge to East Sawmill is listed twice"
+test "the examples of bad input end with 2" with scenarios {
+  (name, message) = each(
+    ("repeated-order", "the order for sawlogs from Pine Ridge to East Sawmill is listed twice"),
+    ("missing-trucks", "the yard Easton is missing the field trucks"),
+    ("eight-days", `"days": must be 1 to 7`),
+  )
+
   with_tool(() => {
-    expect run_command("-", input: example("bad-input/repeated-order.json"))
+    expect run_command("-", input: example("bad-input/{name}.json"))
       == CommandResult { exit_code: 2, stderr: "loaded-both-ways: {message}\n" }
   })
 }
-
-fn truck_example(name: Str) -> Text { example("trucks/{name}") }
 
 test "each example with trucks gets the plan that's kept beside it" with scenarios {
   name = each(
     "shared-work",
     "two-trailers",
     "tight-packing",
-    "near-yard-busy",
-    "near-yard-full",
-    "no-trucks-nearby",
-    "truckless-yard",
-    "truckless-yard-long-day",
+    "near-yard-hauls-only-chips",
+    "near-yard-overflows-to-far",
+    "truckless-yard-2-loads",
+    "truckless-yard-12-loads",
+    "truckless-yard-12-loads-long-day",
     "turnaround",
     "turnaround-longest-first",
     "turnaround-outlasts-shift",
@@ -261,27 +255,22 @@ test "each example with trucks gets the plan that's kept beside it" with scenari
   )
 
   with_tool(() => {
-    expect run_command("-", input: truck_example("{name}.json"))
-      == CommandResult { stdout: truck_example("{name}.txt") }
+    expect run_command("-", input: example("trucks/{name}.json"))
+      == CommandResult { stdout: example("trucks/{name}.txt") }
   })
 }
 
-test "the other examples with trucks are refused" with scenarios {
-  (name, exit_code, message) = each(
-    ("too-few-trucks", u8(1), "too few trucks: 1 more truck at Millside would be enough"),
-    ("truckless-yard-needed", u8(1), "too few trucks: 1 more truck at Near would be enough"),
-    ("missing-trucks", u8(2), "the yard Easton is missing the field trucks"),
-    ("eight-days", u8(2), `"days": must be 1 to 7`),
-  )
-
+test "the examples with too few trucks end with 1" with scenarios {
+  (name, yard) = each(("too-few-trucks", "Millside"), ("chip-van-at-truckless-yard", "Near"))
+  message = "too few trucks: 1 more truck at {yard} would be enough"
   with_tool(() => {
-    expect run_command("-", input: truck_example("{name}.json"))
-      == CommandResult { exit_code, stderr: "loaded-both-ways: {message}\n" }
+    expect run_command("-", input: example("refused/{name}.json"))
+      == CommandResult { exit_code: 1, stderr: "loaded-both-ways: {message}\n" }
   })
 }
 
 test "millions of loads, some on trips that take no time, are refused for want of trucks" {
-  expect output_for(Week.read(truck_example("millions-of-loads.json"))) fails Failure(failure)
+  expect output_for(Week.read(example("refused/millions-of-loads.json"))) fails Failure(failure)
     and failure.problem == :no_plan
     and failure.messages[0].starts_with("too few trucks: ")
     and failure.messages[0].ends_with(" would be enough")
@@ -292,7 +281,7 @@ fn with_turnaround(week: Str, minutes: Int) -> Text {
 }
 
 test "a turnaround that's given wrongly ends with 2, with or without --circuits" with scenarios {
-  with_trucks = truck_example("two-trailers.json")
+  with_trucks = example("trucks/two-trailers.json")
   without = with_trucks.replace(`"days": 5,`, "").replace(`, "trucks": 2`, "")
   out_of_range = `"turnaround_minutes": must be 0 to 10080`
   (week, minutes, message) = each(
@@ -308,16 +297,22 @@ test "a turnaround that's given wrongly ends with 2, with or without --circuits"
 }
 
 test "a turnaround of 0 is the same as none" with scenarios {
-  name = each("shared-work", "two-trailers", "tight-packing", "near-yard-full", "no-trucks-nearby")
+  name = each(
+    "shared-work",
+    "two-trailers",
+    "tight-packing",
+    "near-yard-overflows-to-far",
+    "truckless-yard-2-loads",
+  )
   with_tool(() => {
-    expect run_command("-", input: with_turnaround(truck_example("{name}.json"), 0))
-      == CommandResult { stdout: truck_example("{name}.txt") }
+    expect run_command("-", input: with_turnaround(example("trucks/{name}.json"), 0))
+      == CommandResult { stdout: example("trucks/{name}.txt") }
   })
 }
 
 test "--circuits ignores the turnaround" with scenarios {
   with_tool(() => {
-    input = truck_example("turnaround-two-yards.json").replace(
+    input = example("trucks/turnaround-two-yards.json").replace(
       `"turnaround_minutes": 25`,
       each(`"turnaround_minutes": 25`, `"turnaround_minutes": 10080`),
     )
@@ -334,7 +329,7 @@ fn shift_lines(week: Week) -> List<Text> {
 
 // The two tours take 5:50 of a shift of 10:00.
 test "tours share a day only if the turnaround fits between them" {
-  var week = Week.read(truck_example("two-trailers.json"))
+  var week = Week.read(example("trucks/two-trailers.json"))
   week.turnaround_minutes = 250
   expect shift_lines(week) == ["Truck 1, day 1: tour 1 at 0:00, tour 2 at 7:30, home at 10:00"]
 
@@ -347,7 +342,7 @@ test "tours share a day only if the turnaround fits between them" {
 
 test "a turnaround can leave too few trucks" {
   expect output_for(
-    Week.read(with_turnaround(truck_example("tight-packing.json"), 1))
+    Week.read(with_turnaround(example("trucks/tight-packing.json"), 1))
   ) fails Failure {
     problem: :no_plan,
     messages: ["too few trucks: 1 more truck at Millside would be enough"],
@@ -355,7 +350,7 @@ test "a turnaround can leave too few trucks" {
 }
 
 test "even tours that take no time are a turnaround apart" {
-  var week = Week.read(with_turnaround(truck_example("too-few-trucks.json"), 100))
+  var week = Week.read(with_turnaround(example("refused/too-few-trucks.json"), 100))
   (week.loading_minutes, week.unloading_minutes) = (0, 0)
   week.orders = [Order { mill: "Millside", wood: "sawlogs", forest: "Millside", loads: 14 }]
   lines = shift_lines(week)
@@ -377,10 +372,8 @@ test "a week with trucks and no orders needs no shifts" {
   )
 }
 
-const cariboo_file: [u8] = embed "../examples/cariboo.json"
-
 test "Cariboo drives no farther empty for having 2 trucks at each yard for 5 days" {
-  output = output_for(samples.with_trucks(Week.read(cariboo_file), 5, [2, 2, 2]))
+  output = output_for(samples.with_trucks(Week.read(example("cariboo.json")), 5, [2, 2, 2]))
   expect output.ends_with("""
      9,482.0 km  5,650.5 km
 
@@ -391,7 +384,7 @@ test "Cariboo drives no farther empty for having 2 trucks at each yard for 5 day
 }
 
 test "a tight packing is still found among more than 10 loads" {
-  var week = Week.read(truck_example("tight-packing.json"))
+  var week = Week.read(example("trucks/tight-packing.json"))
   week.loading_minutes = 0
   week.unloading_minutes = 0
   for edit road in week.roads { road.km += 25.0 }

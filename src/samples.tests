@@ -7,10 +7,16 @@ import ./road_times { RoadTimes }
 import ./tours { Region }
 import ./week { Haul, Km, Order, Road, Trailer, Week, Yard }
 
-const two_valleys_file: [u8] = embed "../examples/two-valleys.json"
+const examples = embed "../examples/"
 
-pub fn two_valleys_json() -> Text { two_valleys_file.utf8_lossy() }
-pub fn two_valleys() -> Week { Week.read(two_valleys_file) }
+// Takes a file's path within examples/.
+pub fn example(path: Str) -> Text {
+  (_, contents) = examples.first_where(file => file.0 == path) else panic("no such example")
+  contents.utf8_lossy()
+}
+
+pub fn two_valleys_json() -> Text { example("two-valleys.json") }
+pub fn two_valleys() -> Week { Week.read(two_valleys_json()) }
 
 // Gives a week its days, and each of its yards these trucks.
 pub fn with_trucks(take week: Week, days: Int, trucks: [Int]) -> Week {
