@@ -2,7 +2,7 @@ import ./planner
 import ./samples { region_of, two_valleys }
 import ./week { Order }
 
-test "each yard's section has its own tours, with the longest first" {
+test "each yard's section has its own tours, with the most loads first" {
   region = region_of(two_valleys())
   comparison = planner.compare(region)
   listed = sections(comparison.new_plan).map(section => {

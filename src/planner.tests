@@ -36,7 +36,7 @@ fn least_for_tour(region: Region, hauls: [Haul]) -> Int? {
 
 // Tries every sequence of up to three loads as the next tour, and remembers what it has worked out.
 fn least_for_week(
-  tours: [(List<Int>, Int)],
+  tours: [(List<Size>, Int)],
   left: List<Int>,
   edit known: Map<List<Int>, Int>,
 ) -> Int {
@@ -58,16 +58,7 @@ fn least_for_week(
 
 fn least_empty(region: Region) -> Int {
   orders = region.week.orders
-  var sequences = List<List<Int>>()
-  for a in 0..orders.size {
-    sequences.push([a])
-    for b in 0..orders.size {
-      sequences.push([a, b])
-      for c in 0..orders.size { sequences.push([a, b, c]) }
-    }
-  }
-
-  tours = sequences.filter_map(sequence => {
+  tours = samples.sequences(orders.size).filter_map(sequence => {
     least_for_tour(region, sequence.map(order => orders[order].haul()))
       .map(empty => (sequence, empty))
   })
@@ -139,7 +130,7 @@ test "up to 10 loads get the best plan that fits, or a refusal that's certain" (
   seed: u32,
   is_lopsided: Bool,
 ) {
-  region = samples.fleet_region(seed, 5, 2, is_lopsided)
+  region = samples.fleet_region(seed, 5, 2, is_lopsided, has_turnaround: each(false, true))
   comparison = compare(region) catch dispatch.NoPlan(refusal) {
     expect refusal.is_certain and model.least_empty(region) is none
     return

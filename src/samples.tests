@@ -108,9 +108,15 @@ pub fn lopsided_region(seed: Int, order_count: Size, most_loads: Int) -> Region 
   region
 }
 
-// Either kind of week, with about as many shifts as it needs: often just enough, or too few. A
-// test tries it without a turnaround and with one, which is mostly short but may outlast the shift.
-pub fn fleet_region(seed: Int, order_count: Size, most_loads: Int, is_lopsided: Bool) -> Region {
+// Either kind of week, with about as many shifts as it needs: often just enough, or too few. If
+// it has a turnaround, that's mostly short but may outlast the shift.
+pub fn fleet_region(
+  seed: Int,
+  order_count: Size,
+  most_loads: Int,
+  is_lopsided: Bool,
+  has_turnaround: Bool,
+) -> Region {
   var rng = random.new(seed + 1)
   var region = if is_lopsided {
     lopsided_region(seed, order_count, most_loads)
@@ -122,7 +128,7 @@ pub fn fleet_region(seed: Int, order_count: Size, most_loads: Int, is_lopsided: 
   most_trucks = min(region.week.orders.sum(order => Int(order.loads)).ceil_div(2 * days), 1000)
   trucks = [rng.between(0, most_trucks), rng.between(0, most_trucks)]
   region.week = with_trucks(region.week, days, trucks)
-  if each(false, true) {
+  if has_turnaround {
     longest = region.week.shift_minutes / [16, 8, 4, 1][rng.below(4)]
     region.week.turnaround_minutes = min(1 + rng.below(2 * longest + 1), 10_080)
   }

@@ -1,7 +1,7 @@
 import ../samples
 
 test "a tour is in the catalog exactly when a plan may use it" (seed: u32, is_lopsided: Bool) {
-  region = samples.fleet_region(seed, 4, 1, is_lopsided)
+  region = samples.fleet_region(seed, 4, 1, is_lopsided, has_turnaround: each(false, true))
   catalog = Catalog.new(region)
   for at, yard in region.week.yards {
     for orders in samples.sequences(4) {

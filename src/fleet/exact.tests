@@ -7,7 +7,8 @@ test "a few loads get the fewest extra trucks, and then the least empty driving"
   is_lopsided: Bool,
 ) {
   (order_count, most) = each((5, 2), (3, 3), (7, 1))
-  region = samples.fleet_region(seed, order_count, most, is_lopsided)
+  region =
+    samples.fleet_region(seed, order_count, most, is_lopsided, has_turnaround: each(false, true))
   catalog = Catalog.new(region)
   job = model.job_of(region)
   var work = 0

@@ -8,7 +8,7 @@ test "an extra truck works every day" {
 }
 
 test "a refused week is planned once it has the trucks that were named" (seed: u32) {
-  region = samples.fleet_region(seed, 6, each(3, 40), true)
+  region = samples.fleet_region(seed, 6, each(3, 40), true, has_turnaround: each(false, true))
   catalog = Catalog.new(region)
   loads = model.job_of(region).loads
   var shifts = model.job_of(region).shifts.map(count => count / 3)

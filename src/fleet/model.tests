@@ -1,5 +1,5 @@
-// A slow model of a week with trucks. It follows the ticket's words, and uses only the week and its
-// road times.
+// A slow model of a week with trucks. It follows the rules in NOTES.md, and uses only the week and
+// its road times.
 import ../samples
 import ../tours { Region }
 import ../week { Yard }

@@ -3,7 +3,7 @@ import ../samples
 import ./model
 
 test "every tour that makes a profit is matched by an offer" (seed: u32, is_lopsided: Bool) {
-  region = samples.fleet_region(seed, 8, 3, is_lopsided)
+  region = samples.fleet_region(seed, 8, 3, is_lopsided, has_turnaround: each(false, true))
   catalog = Catalog.new(region)
   loads = model.job_of(region).loads
   var rng = random.new(seed), prices = List<Int>(), work = 0

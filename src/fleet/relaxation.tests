@@ -7,7 +7,7 @@ test "no plan that fits beats the limit, and none needs fewer extra trucks" (
   seed: u32,
   is_lopsided: Bool,
 ) {
-  region = samples.fleet_region(seed, 3, 6, is_lopsided)
+  region = samples.fleet_region(seed, 3, 6, is_lopsided, has_turnaround: each(false, true))
   var known = List<Workday>(), work = 0
   least =
     solve(Catalog.new(region), model.job_of(region), each(Goal.all), edit known, edit work).least
@@ -19,7 +19,7 @@ test "no plan that fits beats the limit, and none needs fewer extra trucks" (
 
 // Shares that deliver the loads, and drive no more than the limit, must be the best.
 test "the shares deliver the loads and meet the limit" (seed: u32, is_lopsided: Bool) {
-  region = samples.fleet_region(seed, 8, 9, is_lopsided)
+  region = samples.fleet_region(seed, 8, 9, is_lopsided, has_turnaround: each(false, true))
   job = model.job_of(region)
   var known = List<Workday>(), work = 0, carried = List.filled(job.loads.size, 0.0), empty = 0.0
   relaxed = solve(Catalog.new(region), job, :limit, edit known, edit work)

@@ -9,7 +9,7 @@ pub fn impatient(patience: Int) -> Effort {
 }
 
 test "reworking keeps every load, and never makes a schedule worse" (seed: u32, is_lopsided: Bool) {
-  region = samples.fleet_region(seed, 6, 6, is_lopsided)
+  region = samples.fleet_region(seed, 6, 6, is_lopsided, has_turnaround: each(false, true))
   catalog = Catalog.new(region)
   job = model.job_of(region)
   var work = 0

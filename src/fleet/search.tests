@@ -28,7 +28,7 @@ test "a search that may stop early says nothing that the model doesn't bear out"
   seed: u32,
   is_lopsided: Bool,
 ) {
-  var region = samples.fleet_region(seed, 3, 8, is_lopsided)
+  var region = samples.fleet_region(seed, 3, 8, is_lopsided, has_turnaround: each(false, true))
 
   // Some trips then take no time at all.
   if each(false, true) {

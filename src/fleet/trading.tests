@@ -8,7 +8,7 @@ test "trading keeps every load, and adds no empty driving unless it closes a shi
   is_lopsided: Bool,
   closes_first: Bool,
 ) {
-  region = samples.fleet_region(seed, 4, 3, is_lopsided)
+  region = samples.fleet_region(seed, 4, 3, is_lopsided, has_turnaround: each(false, true))
   catalog = Catalog.new(region)
   job = model.job_of(region)
   var rng = random.new(seed), work = 0
