@@ -25,7 +25,8 @@
 12. Listing a yard with no trucks never costs a week its plan, or adds to the new plan's empty
     driving. Rule 5 outranks this where they clash. In a large week, the plan that ignores the
     trucks shifts a little with the yards that are listed, so one truckless yard may happen to
-    improve a plan, and a second may undo that. A plan is never worse than with all of them left out.
+    improve a plan, and a second may undo that. A plan is never worse than with all of them left
+    out.
 
 ## Other rules
 **The week**
